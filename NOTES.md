@@ -1,0 +1,18 @@
+# Notes
+
+## Open questions
+- SPEC.md doesn't say what's in a task record, a timer or a pipe. Since that differs in each
+  student's kernel, the package has caches of any kind of object, and the demo defines those three.
+- "Callers return them ready for reuse" is taken as the caller's duty. The allocator doesn't check
+  or rebuild a freed object, so its next user finds what the last one left.
+
+## Rules that must always hold
+1. No two live objects overlap, and the allocator never changes a live object's bytes.
+2. Freeing an object twice is refused and changes nothing, even if its memory has been reused.
+3. Each slab is on the list that matches its occupancy, even when a callback frees objects in the
+   middle of an allocation. Partial slabs are used first.
+4. A slab is released only when none of its objects is in use.
+5. Each object is constructed once, when its slab is made, and destroyed once, when it's released.
+6. An allocation fails only after the empty slabs have been released and the owners have been asked
+   to give objects back.
+7. Ordinary allocation and freeing take constant time.

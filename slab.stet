@@ -1,0 +1,3 @@
+// A slab allocator for a teaching kernel.
+
+pub module
