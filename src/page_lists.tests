@@ -1,0 +1,26 @@
+type TestPage = u32 where it < 5
+type TestList = Int where 0 <= it < 3
+type Step = put(TestPage, TestList) | remove(TestPage)
+
+test "the rings agree with plain lists" (steps: List<Step>) {
+  var lists = PageLists.new(5), model = List.filled(3, List<Page>())
+  ids = [lists.add_list(), lists.add_list(), lists.add_list()]
+  for step in steps {
+    :put(page, _) | :remove(page) = step
+    was_listed = model.any(pages => pages.has(page))
+    for edit pages in model { pages.retain(other => other != page) }
+
+    match step {
+      :put(_, list) => {
+        if was_listed { lists.move_to(ids[list], page) } else { lists.push_front(ids[list], page) }
+        model[list].insert(0, page)
+      }
+      :remove(_) => if was_listed { lists.remove(page) }
+    }
+
+    for list, pages in model {
+      expect lists.pages(ids[list]) == pages
+      expect lists.first(ids[list]) == pages.first()
+    }
+  }
+}
