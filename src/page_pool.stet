@@ -1,0 +1,74 @@
+// Keeps track of which pages are free, as a buddy allocator.
+//
+// Pages are handed out in blocks. A block of order n is 2^n pages in a row, and starts at a
+// multiple of 2^n. Its buddy is the other half of the block of order n + 1 that contains it. A
+// large block is split to make a small one, and two free buddies are always joined again.
+
+import ./page_lists { ListId, Page, PageLists }
+
+// Pages and list heads are numbered together in a u32, so pages get half of its range.
+const max_order = 31
+
+pub type PageCount = Int where 1 <= it <= 1 << max_order
+pub type Order = Int where 0 <= it <= max_order
+
+pub type PagePool {
+  pub readonly page_count: PageCount,
+  pub readonly free_count: Size,
+  lists: PageLists,
+
+  // For each order, the list of free blocks. A block is known by its first page.
+  free_blocks: List<ListId>,
+
+  // For each page, the order of the free block that starts there, if one does.
+  free_orders: List<Order?>,
+}
+
+pub fn PagePool.new(page_count: PageCount) -> PagePool {
+  var lists = PageLists.new(page_count)
+  free_blocks = List.filled_by(max_order + 1, _ => lists.add_list())
+  free_orders = List<Order?>.filled(page_count, none)
+  var pool = PagePool { page_count, free_count: 0, lists, free_blocks, free_orders }
+  for page in 0..page_count { pool.give_back(u32(page), 0) }
+  pool
+}
+
+// Takes a block out of the smallest free one that's large enough, and returns its first page.
+pub fn PagePool.take_block(edit self, order: Order) -> Page? {
+  for found in order..=max_order {
+    page = @lists.first(@free_blocks[found]) else continue
+    @unlist(page)
+
+    // Each split keeps the lower half, and leaves the upper half free.
+    for half in reverse order..found { @list(page + u32(1 << half), half) }
+    @free_count -= 1 << order
+    return page
+  }
+
+  none
+}
+
+// Frees a block that `take_block` returned for this order.
+pub fn PagePool.give_back(edit self, first_page: Page, order: Order) {
+  var page = first_page, joined = order
+  loop {
+    buddy = page ^ u32(1 << joined)
+    if buddy >= @page_count or @free_orders[buddy] != joined { break }
+    @unlist(buddy)
+    page = min(page, buddy)
+    joined += 1
+  }
+
+  @list(page, joined)
+  @free_count += 1 << order
+}
+
+fn PagePool.list(edit self, page: Page, order: Order) {
+  @lists.push_front(@free_blocks[order], page)
+  @free_orders[page] = order
+}
+
+fn PagePool.unlist(edit self, page: Page) {
+  @lists.remove(page)
+  @free_orders[page] = none
+}
