@@ -1,0 +1,48 @@
+// Decides how large a cache's slabs are, and where the objects go in one.
+
+import ./page_pool { Order, PageCount }
+
+pub const page_size = 4096
+
+// Every object starts at a multiple of this, which suits any field up to a u64.
+pub const alignment = 8
+
+pub type ObjectSize = Int where it >= 1
+
+// A slab is one block of pages with `capacity` objects in it, `stride` bytes apart. It holds
+// nothing else, since the bookkeeping is kept outside the pool.
+pub type Layout {
+  pub readonly object_size: Size,
+  pub readonly stride: Size,
+  pub readonly order: Order,
+  pub readonly capacity: Size,
+}
+
+// Returns none if the pool has no block that's large enough for one object.
+pub fn Layout.choose(object_size: ObjectSize, page_count: PageCount) -> Layout? {
+  pool_size = page_count * page_size
+  if object_size > pool_size { return none }
+  stride = object_size.round_up(alignment)
+
+  var order = 0
+  while block_size(order) < stride { order += 1 }
+  if block_size(order) > pool_size { return none }
+
+  // A larger slab wastes less at its end, but it's harder to find room for. So it doesn't grow past
+  // an eighth of the pool just to save space.
+  while is_wasteful(order, stride) and block_size(order + 1) <= pool_size / 8 { order += 1 }
+
+  Layout { object_size, stride, order, capacity: block_size(order) / stride }
+}
+
+pub fn Layout.page_count(self) -> Size { 1 << @order }
+
+// How far an object is from the start of its slab, in bytes.
+pub fn Layout.offset(self, slot: Size) -> Size { slot * @stride }
+
+fn block_size(order: Order) -> Size { page_size << order }
+
+// Whether more than an eighth of a slab would be left over.
+fn is_wasteful(order: Order, stride: Size) -> Bool {
+  block_size(order) % stride > block_size(order) / 8
+}
