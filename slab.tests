@@ -1,0 +1,110 @@
+// Numbers each object as it's constructed, in its first byte.
+type Kernel { constructed: Int = 0 }
+
+fn number(edit kernel: Kernel, edit object: [u8]) {
+  kernel.constructed += 1
+  object[0] = u8(kernel.constructed)
+}
+
+fn numbered(name: Str, size: ObjectSize) -> Kind<Kernel> { Kind { name, size, construct: number } }
+
+const half_page = page_size / 2
+
+// Returns a cache's empty, partial and full slabs.
+fn lists(allocator: Allocator<Kernel>, cache: CacheId) -> List<List<Int>> {
+  Occupancy.all.map(list => allocator.slabs(cache, list))
+}
+
+test "objects are constructed when their slab is made, and not when they're reused" {
+  var allocator = Allocator<Kernel>.new(1), kernel = Kernel {}
+  tasks = allocator.add_cache(numbered("task", 1000))
+  expect kernel.constructed == 0 and allocator.free_pages() == 1
+
+  first = allocator.allocate(tasks, edit kernel)
+  expect kernel.constructed == 4 and allocator.free_pages() == 0
+  edit task = allocator.bytes(first) else panic("it's live")
+  expect task.size == 1000 and task[0] == 1
+  task[999] = 7
+  allocator.free(first)
+
+  second = allocator.allocate(tasks, edit kernel)
+  expect kernel.constructed == 4
+  expect allocator.bytes(second) is some(reused) and reused[0] == 1 and reused[999] == 7
+}
+
+test "objects are aligned, and packed from the start of their slab" {
+  var allocator = Allocator<Kernel>.new(1), kernel = Kernel {}
+  timers = allocator.add_cache(Kind { name: "timer", size: 20 })
+  for address in [0, 24, 48] {
+    handle = allocator.allocate(timers, edit kernel)
+    expect allocator.address(handle) == address
+  }
+}
+
+test "a second free is refused, even after the memory has been reused" {
+  var allocator = Allocator<Kernel>.new(1), kernel = Kernel {}
+  tasks = allocator.add_cache(numbered("task", half_page))
+  first = allocator.allocate(tasks, edit kernel)
+  allocator.free(first)
+  expect allocator.free(first) fails NotInUse {}
+
+  second = allocator.allocate(tasks, edit kernel)
+  expect allocator.address(second) == 0
+  expect allocator.free(first) fails NotInUse {}
+  expect allocator.bytes(first) is none and allocator.address(first) is none
+  expect allocator.is_live(second) and not allocator.is_live(first)
+}
+
+test "a slab moves from list to list as it fills and empties" {
+  var allocator = Allocator<Kernel>.new(1), kernel = Kernel {}
+  tasks = allocator.add_cache(numbered("task", half_page))
+  first = allocator.allocate(tasks, edit kernel)
+  expect lists(allocator, tasks) == [[], [0], []]
+  second = allocator.allocate(tasks, edit kernel)
+  expect lists(allocator, tasks) == [[], [], [0]]
+  allocator.free(first)
+  expect lists(allocator, tasks) == [[], [0], []]
+  allocator.free(second)
+  expect lists(allocator, tasks) == [[0], [], []]
+}
+
+test "a slab of one object is never partial" {
+  var allocator = Allocator<Kernel>.new(2), kernel = Kernel {}
+  pipes = allocator.add_cache(numbered("pipe", page_size + 1))
+  pipe = allocator.allocate(pipes, edit kernel)
+  expect lists(allocator, pipes) == [[], [], [0]]
+  allocator.free(pipe)
+  expect lists(allocator, pipes) == [[0], [], []]
+}
+
+test "a partial slab is used before an empty one, and an empty one before free pages" {
+  var allocator = Allocator<Kernel>.new(4), kernel = Kernel {}
+  tasks = allocator.add_cache(numbered("task", half_page))
+  handles = List.filled_by(4, _ => allocator.allocate(tasks, edit kernel))
+  for handle in handles[1..] { allocator.free(handle) }
+  expect lists(allocator, tasks) == [[1], [0], []]
+
+  _ = allocator.allocate(tasks, edit kernel)
+  expect lists(allocator, tasks) == [[1], [], [0]]
+  _ = allocator.allocate(tasks, edit kernel)
+  expect lists(allocator, tasks) == [[], [1], [0]] and allocator.free_pages() == 2
+}
+
+test "an allocation fails when the pool is used up, and succeeds after a free" {
+  var allocator = Allocator<Kernel>.new(1), kernel = Kernel {}
+  pipes = allocator.add_cache(numbered("pipe", page_size))
+  pipe = allocator.allocate(pipes, edit kernel)
+  expect allocator.allocate(pipes, edit kernel) fails OutOfMemory { name: "pipe" }
+  allocator.free(pipe)
+  expect allocator.allocate(pipes, edit kernel) succeeds
+}
+
+test "a kind that could never fit is refused, and the next one isn't affected" {
+  var allocator = Allocator<Kernel>.new(1), kernel = Kernel {}
+  huge = Kind<Kernel> { name: "pipe", size: 4097 }
+  expect allocator.add_cache(huge) fails ObjectTooLarge { name: "pipe", size: 4097 }
+
+  tasks = allocator.add_cache(numbered("task", half_page))
+  _ = allocator.allocate(tasks, edit kernel)
+  expect kernel.constructed == 2
+}

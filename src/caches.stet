@@ -1,0 +1,161 @@
+// The caches, their slabs, and the memory that the slabs are carved from.
+//
+// Each method here goes from one consistent state to another, and none of them lets a callback
+// reach the allocator. That's why a reclaim callback, which runs between two of them, is free to
+// call any of them.
+//
+// The bookkeeping is kept outside the pool. The usual trick of threading the free list through the
+// free objects would spoil what their constructors built.
+
+import ./layout { Layout, page_size }
+import ./page_lists { ListId, Page, PageLists }
+import ./page_pool { PageCount, PagePool }
+
+// Names one of an allocator's caches. They are numbered from 0, in the order they were added.
+pub type CacheId { pub readonly index: u32 }
+
+CacheId is Equal
+
+// Refers to an object from its allocation until it's freed. No two allocations get the same serial,
+// so an old handle can't match a later object, even in a new slab on the same page.
+pub type Handle { page: Page, slot: u32, serial: Int }
+
+Handle is Equal
+
+// The handle's object has been freed already.
+pub data NotInUse {}
+
+NotInUse is Shown {
+  fn text(self) -> Text { "the handle doesn't refer to an object that's in use" }
+}
+
+// How many of a slab's objects are in use: none, some or all.
+pub type Occupancy = empty | partial | full
+
+// A free slot has the number of the slab's next free slot, and one that's in use has its serial.
+type Slot = free(u32?) | in_use(Int)
+
+type Slab { cache: CacheId, slots: List<Slot>, first_free: u32?, in_use: Size }
+
+// A cache has a list of slabs for each Occupancy.
+type Cache { layout: Layout, lists: [ListId; 3] }
+
+pub type Caches {
+  pub readonly pages: PagePool,
+  memory: List<u8>,
+  caches: List<Cache>,
+  lists: PageLists,
+
+  // For each page, the slab that starts there, if one does. A slab is known by its first page.
+  slabs: List<Slab?>,
+  last_serial: Int,
+}
+
+pub fn Caches.new(page_count: PageCount) -> Caches {
+  Caches {
+    pages: PagePool.new(page_count),
+    memory: List.filled(page_count * page_size, u8(0)),
+    caches: [],
+    lists: PageLists.new(page_count),
+    slabs: List.filled_by(page_count, _ => none),
+    last_serial: 0,
+  }
+}
+
+pub fn Caches.add(edit self, layout: Layout) -> CacheId {
+  @caches.push(Cache { layout, lists: [@lists.add_list(), @lists.add_list(), @lists.add_list()] })
+  CacheId { index: u32(@caches.size - 1) }
+}
+
+// Takes a free object from a partial slab, or else from an empty one. Returns none if the cache has
+// neither.
+pub fn Caches.allocate(edit self, id: CacheId) -> Handle? {
+  cache = @caches[id.index]
+  page = try (@lists.first(cache.list(:partial)) else @lists.first(cache.list(:empty)))
+  edit slab = @slabs[page] else panic("a listed page starts a slab")
+  slot = slab.first_free else panic("a slab that isn't full has a free slot")
+  :free(next) = slab.slots[slot] else panic("the free list has only free slots")
+
+  before = slab.occupancy()
+  @last_serial += 1
+  slab.slots[slot] = :in_use(@last_serial)
+  slab.first_free = next
+  slab.in_use += 1
+  if slab.occupancy() != before { @lists.move_to(cache.list(slab.occupancy()), page) }
+
+  Handle { page, slot, serial: @last_serial }
+}
+
+// Returns an object to its slab, and leaves its bytes as they are.
+pub fn Caches.free(edit self, handle: Handle) fails NotInUse {
+  if not @is_live(handle) { fail NotInUse {} }
+  edit slab = @slabs[handle.page] else panic("a live object is in a slab")
+
+  before = slab.occupancy()
+  slab.slots[handle.slot] = :free(slab.first_free)
+  slab.first_free = handle.slot
+  slab.in_use -= 1
+  if slab.occupancy() != before {
+    @lists.move_to(@caches[slab.cache.index].list(slab.occupancy()), handle.page)
+  }
+}
+
+// Makes an empty slab out of free pages, and constructs each of its objects. Returns false if
+// there's no free block that's large enough.
+pub fn Caches.make_slab(edit self, id: CacheId, construct: fn(edit [u8])) -> Bool {
+  cache = @caches[id.index]
+  layout = cache.layout
+  page = @pages.take_block(layout.order) else return false
+
+  for slot in 0..layout.capacity {
+    start = address_of(page, slot, layout)
+    edit object = @memory[start..start + layout.object_size]
+    object.fill(0)
+    construct(edit object)
+  }
+
+  slots = List<Slot>.filled_by(layout.capacity, slot => {
+    :free(if slot + 1 < layout.capacity { u32(slot + 1) } else { none })
+  })
+
+  @slabs[page] = Slab { cache: id, slots, first_free: 0, in_use: 0 }
+  @lists.push_front(cache.list(:empty), page)
+  true
+}
+
+pub fn Caches.is_live(self, handle: Handle) -> Bool { @slab_of(handle) is not none }
+
+// Returns where a live object starts, in bytes from the start of the pool.
+pub fn Caches.address(self, handle: Handle) -> Size? {
+  slab = try @slab_of(handle)
+  address_of(handle.page, handle.slot, @caches[slab.cache.index].layout)
+}
+
+pub fn Caches.bytes(self, handle: Handle) -> edit [u8]? {
+  slab = try @slab_of(handle)
+  layout = @caches[slab.cache.index].layout
+  start = address_of(handle.page, handle.slot, layout)
+  @memory[start..start + layout.object_size]
+}
+
+// Returns the first page of each slab on one of a cache's lists.
+pub fn Caches.slabs_on(self, id: CacheId, occupancy: Occupancy) -> List<Page> {
+  @lists.pages(@caches[id.index].list(occupancy))
+}
+
+// Returns the slab that has a handle's object, if that object is still in use.
+fn Caches.slab_of(self, handle: Handle) -> read Slab? {
+  slab = try (try @slabs.get(handle.page))
+  slot = try slab.slots.get(handle.slot)
+  if slot is :in_use(serial) and serial == handle.serial { slab } else { none }
+}
+
+fn Cache.list(self, occupancy: Occupancy) -> ListId { @lists[Int(occupancy)] }
+
+fn Slab.occupancy(self) -> Occupancy {
+  if @in_use == 0 { :empty } else if @in_use < @slots.size { :partial } else { :full }
+}
+
+fn address_of(page: Page, slot: Size, layout: Layout) -> Size {
+  Int(page) * page_size + layout.offset(slot)
+}
