@@ -27,17 +27,22 @@ pub data Kind<Kernel> {
 
   // Builds an object out of zeroed bytes, when its slab is made.
   construct: fn(edit Kernel, edit [u8]) = leave_as_is,
+
+  // Undoes what `construct` did, when the object's slab is released.
+  destroy: fn(edit Kernel, edit [u8]) = leave_as_is,
 }
 
 fn leave_as_is<Kernel>(edit _kernel: Kernel, edit _object: [u8]) {}
 
-// It's unique because a copy would have a second owner for each object.
+// It's unique because a copy would have a second owner for each object, and destroy it again.
 pub unique type Allocator<Kernel> {
   caches: Caches,
 
-  // Each cache's kind, by the cache's index.
-  kinds: List<Kind<Kernel>>,
+  // Each cache with its kind, by the cache's index.
+  owners: List<Owner<Kernel>>,
 }
+
+type Owner<Kernel> { cache: CacheId, kind: Kind<Kernel> }
 
 // One object wouldn't fit in the pool's largest block, even with nothing else allocated.
 pub data ObjectTooLarge { name: Text, size: Int }
@@ -54,7 +59,7 @@ OutOfMemory is Shown {
 }
 
 pub fn Allocator.new(page_count: PageCount) -> Allocator<Kernel> {
-  Allocator { caches: Caches.new(page_count), kinds: [] }
+  Allocator { caches: Caches.new(page_count), owners: [] }
 }
 
 // Adds a cache, which takes no pages until its first allocation. Use the id that it returns, and
@@ -63,26 +68,28 @@ pub fn Allocator.add_cache(edit self, take kind: Kind<Kernel>) -> CacheId fails 
   chosen = Layout.choose(kind.size, @caches.pages.page_count)
     else fail ObjectTooLarge { name: kind.name, size: kind.size }
 
-  @kinds.push(kind)
-  @caches.add(chosen)
+  cache = @caches.add(chosen)
+  @owners.push(Owner { cache, kind })
+  cache
 }
 
-// Hands out a constructed object.
+// Hands out a constructed object. If that takes a new slab and there's no room for one, it releases
+// the other caches' empty slabs until there is.
 pub fn Allocator.allocate(edit self, cache: CacheId, edit kernel: Kernel) -> Handle
     fails OutOfMemory {
-  if @caches.allocate(cache) is some(handle) { return handle }
-
-  kind = @kinds[cache.index]
-  if not @caches.make_slab(cache, (edit object) => kind.construct(edit kernel, edit object)) {
-    fail OutOfMemory { name: kind.name }
-  }
-
-  @caches.allocate(cache) else panic("a new slab has a free object")
+  if @find_object(cache, edit kernel) is some(handle) { return handle }
+  fail OutOfMemory { name: @owners[cache.index].kind.name }
 }
 
 // Returns an object to its cache. Put it back in its constructed state first, because its next user
 // gets it as it is.
 pub fn Allocator.free(edit self, handle: Handle) fails NotInUse { @caches.free(handle) }
+
+// Releases every empty slab, which destroys its objects. Call this at shutdown, after the last
+// `free`, because dropping an allocator destroys nothing.
+pub fn Allocator.release_empty_slabs(edit self, edit kernel: Kernel) {
+  while @release_a_slab(edit kernel) {}
+}
 
 // Whether a handle's object is still in use.
 pub fn Allocator.is_live(self, handle: Handle) -> Bool { @caches.is_live(handle) }
@@ -100,4 +107,31 @@ pub fn Allocator.free_pages(self) -> Size { @caches.pages.free_count }
 // Returns the number of the first page of each slab on one of a cache's three lists.
 pub fn Allocator.slabs(self, cache: CacheId, list: Occupancy) -> List<Int> {
   @caches.slabs_on(cache, list).map(Int)
+}
+
+// Takes a free object, or else makes a slab, releasing no more empty slabs than that needs.
+fn Allocator.find_object(edit self, cache: CacheId, edit kernel: Kernel) -> Handle? {
+  if @caches.allocate(cache) is some(handle) { return handle }
+
+  while not @make_slab(cache, edit kernel) {
+    if not @release_a_slab(edit kernel) { return none }
+  }
+
+  @caches.allocate(cache) else panic("a new slab has a free object")
+}
+
+fn Allocator.make_slab(edit self, cache: CacheId, edit kernel: Kernel) -> Bool {
+  kind = @owners[cache.index].kind
+  @caches.make_slab(cache, (edit object) => kind.construct(edit kernel, edit object))
+}
+
+// Releases an empty slab of the first cache that has one. Returns false if none has.
+fn Allocator.release_a_slab(edit self, edit kernel: Kernel) -> Bool {
+  for Owner { cache, kind } in @owners {
+    if @caches.release_slab(cache, (edit object) => kind.destroy(edit kernel, edit object)) {
+      return true
+    }
+  }
+
+  false
 }

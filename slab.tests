@@ -1,12 +1,16 @@
-// Numbers each object as it's constructed, in its first byte.
-type Kernel { constructed: Int = 0 }
+// Numbers each object as it's constructed, in its first byte, and lists those that are destroyed.
+type Kernel { constructed: Int = 0, destroyed: List<u8> = [] }
 
 fn number(edit kernel: Kernel, edit object: [u8]) {
   kernel.constructed += 1
   object[0] = u8(kernel.constructed)
 }
 
-fn numbered(name: Str, size: ObjectSize) -> Kind<Kernel> { Kind { name, size, construct: number } }
+fn note_destroyed(edit kernel: Kernel, edit object: [u8]) { kernel.destroyed.push(object[0]) }
+
+fn numbered(name: Str, size: ObjectSize) -> Kind<Kernel> {
+  Kind { name, size, construct: number, destroy: note_destroyed }
+}
 
 const half_page = page_size / 2
 
@@ -107,4 +111,59 @@ test "a kind that could never fit is refused, and the next one isn't affected" {
   tasks = allocator.add_cache(numbered("task", half_page))
   _ = allocator.allocate(tasks, edit kernel)
   expect kernel.constructed == 2
+}
+
+test "a slab is released only when it's empty, and each of its objects is destroyed once" {
+  var allocator = Allocator<Kernel>.new(1), kernel = Kernel {}
+  tasks = allocator.add_cache(numbered("task", 1000))
+  task = allocator.allocate(tasks, edit kernel)
+  allocator.release_empty_slabs(edit kernel)
+  expect kernel.destroyed == [] and allocator.is_live(task)
+
+  allocator.free(task)
+  expect kernel.destroyed == []
+
+  // The three objects that were never handed out are destroyed too.
+  for _ in 0..2 {
+    allocator.release_empty_slabs(edit kernel)
+    expect kernel.destroyed == [1, 2, 3, 4] and allocator.free_pages() == 1
+    expect allocator.free(task) fails NotInUse {}
+  }
+}
+
+test "when pages run short, just enough empty slabs are released" {
+  var allocator = Allocator<Kernel>.new(3), kernel = Kernel {}
+  tasks = allocator.add_cache(numbered("task", page_size))
+  timers = allocator.add_cache(numbered("timer", 64))
+  handles = List.filled_by(3, _ => allocator.allocate(tasks, edit kernel))
+  for handle in handles { allocator.free(handle) }
+
+  _ = allocator.allocate(timers, edit kernel)
+  expect kernel.destroyed.size == 1 and allocator.slabs(tasks, :empty).size == 2
+}
+
+test "small slabs are released to make room for a large one" {
+  var allocator = Allocator<Kernel>.new(4), kernel = Kernel {}
+  tasks = allocator.add_cache(numbered("task", page_size))
+  pipes = allocator.add_cache(numbered("pipe", 4 * page_size))
+  handles = List.filled_by(4, _ => allocator.allocate(tasks, edit kernel))
+  for handle in handles[1..] { allocator.free(handle) }
+  expect allocator.allocate(pipes, edit kernel) fails OutOfMemory { name: "pipe" }
+  expect kernel.destroyed.sorted() == [2, 3, 4] and allocator.is_live(handles[0])
+
+  allocator.free(handles[0])
+  expect allocator.allocate(pipes, edit kernel) succeeds
+}
+
+test "a page that changes caches keeps neither its bytes nor its handles" {
+  var allocator = Allocator<Kernel>.new(1), kernel = Kernel {}
+  tasks = allocator.add_cache(numbered("task", 64))
+  pipes = allocator.add_cache(Kind { name: "pipe", size: page_size })
+  old_handles = List.filled_by(2, _ => allocator.allocate(tasks, edit kernel))
+  for handle in old_handles { allocator.free(handle) }
+
+  pipe = allocator.allocate(pipes, edit kernel)
+  expect allocator.bytes(pipe) is some(bytes) and bytes.all(byte => byte == 0)
+  for handle in old_handles { expect allocator.free(handle) fails NotInUse {} }
+  expect allocator.is_live(pipe)
 }

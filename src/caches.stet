@@ -123,6 +123,24 @@ pub fn Caches.make_slab(edit self, id: CacheId, construct: fn(edit [u8])) -> Boo
   true
 }
 
+// Destroys each object of one of the cache's empty slabs, and frees that slab's pages. Returns
+// false if the cache has no empty slab.
+pub fn Caches.release_slab(edit self, id: CacheId, destroy: fn(edit [u8])) -> Bool {
+  cache = @caches[id.index]
+  layout = cache.layout
+  page = @lists.first(cache.list(:empty)) else return false
+
+  for slot in 0..layout.capacity {
+    start = address_of(page, slot, layout)
+    destroy(edit @memory[start..start + layout.object_size])
+  }
+
+  @lists.remove(page)
+  @slabs[page] = none
+  @pages.give_back(page, layout.order)
+  true
+}
+
 pub fn Caches.is_live(self, handle: Handle) -> Bool { @slab_of(handle) is not none }
 
 // Returns where a live object starts, in bytes from the start of the pool.
