@@ -16,3 +16,7 @@
 6. An allocation fails only after the empty slabs have been released and the owners have been asked
    to give objects back.
 7. Ordinary allocation and freeing take constant time.
+
+## Other rules
+- Under pressure, empty slabs are released one at a time, from the earliest cache that has one, and
+  only until the new slab fits. Those that were released stay so if the allocation then fails.

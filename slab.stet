@@ -30,9 +30,15 @@ pub data Kind<Kernel> {
 
   // Undoes what `construct` did, when the object's slab is released.
   destroy: fn(edit Kernel, edit [u8]) = leave_as_is,
+
+  // Frees objects that their owner can spare, in the middle of an allocation that would otherwise
+  // fail. A few at a time will do, since it's called again as long as that helps. It may use any of
+  // the allocator's methods.
+  reclaim: fn(edit Kernel, edit Allocator<Kernel>) = spare_nothing,
 }
 
 fn leave_as_is<Kernel>(edit _kernel: Kernel, edit _object: [u8]) {}
+fn spare_nothing<Kernel>(edit _kernel: Kernel, edit _allocator: Allocator<Kernel>) {}
 
 // It's unique because a copy would have a second owner for each object, and destroy it again.
 pub unique type Allocator<Kernel> {
@@ -40,6 +46,7 @@ pub unique type Allocator<Kernel> {
 
   // Each cache with its kind, by the cache's index.
   owners: List<Owner<Kernel>>,
+  is_reclaiming: Bool,
 }
 
 type Owner<Kernel> { cache: CacheId, kind: Kind<Kernel> }
@@ -59,7 +66,7 @@ OutOfMemory is Shown {
 }
 
 pub fn Allocator.new(page_count: PageCount) -> Allocator<Kernel> {
-  Allocator { caches: Caches.new(page_count), owners: [] }
+  Allocator { caches: Caches.new(page_count), owners: [], is_reclaiming: false }
 }
 
 // Adds a cache, which takes no pages until its first allocation. Use the id that it returns, and
@@ -74,10 +81,20 @@ pub fn Allocator.add_cache(edit self, take kind: Kind<Kernel>) -> CacheId fails 
 }
 
 // Hands out a constructed object. If that takes a new slab and there's no room for one, it releases
-// the other caches' empty slabs until there is.
+// the other caches' empty slabs, and then calls the reclaim callbacks. So those may free any object
+// that `kernel` lets them find.
 pub fn Allocator.allocate(edit self, cache: CacheId, edit kernel: Kernel) -> Handle
     fails OutOfMemory {
   if @find_object(cache, edit kernel) is some(handle) { return handle }
+
+  // A callback that allocates doesn't set off the callbacks again, since that might never end.
+  if not @is_reclaiming {
+    @is_reclaiming = true
+    found = @reclaim_object(cache, edit kernel)
+    @is_reclaiming = false
+    if found is some(handle) { return handle }
+  }
+
   fail OutOfMemory { name: @owners[cache.index].kind.name }
 }
 
@@ -102,6 +119,9 @@ pub fn Allocator.bytes(self, handle: Handle) -> edit [u8]? { @caches.bytes(handl
 // freed.
 pub fn Allocator.address(self, handle: Handle) -> Size? { @caches.address(handle) }
 
+// How many objects are in use, in all the caches.
+pub fn Allocator.live_count(self) -> Size { @caches.live_count }
+
 pub fn Allocator.free_pages(self) -> Size { @caches.pages.free_count }
 
 // Returns the number of the first page of each slab on one of a cache's three lists.
@@ -118,6 +138,25 @@ fn Allocator.find_object(edit self, cache: CacheId, edit kernel: Kernel) -> Hand
   }
 
   @caches.allocate(cache) else panic("a new slab has a free object")
+}
+
+// Calls the reclaim callbacks in turn until the cache can supply an object. Its own goes first,
+// since one freed object is enough there, while another cache has to empty a whole slab. It gives
+// up after a round that leaves no fewer objects in use.
+fn Allocator.reclaim_object(edit self, cache: CacheId, edit kernel: Kernel) -> Handle? {
+  loop {
+    live_before = @caches.live_count
+    owner_count = @owners.size
+    for turn in 0..owner_count {
+      reclaim = @owners[(Int(cache.index) + turn) % owner_count].kind.reclaim
+      reclaim(edit kernel, edit self)
+
+      // The callback may have moved or released any slab, so the search starts afresh.
+      if @find_object(cache, edit kernel) is some(handle) { return handle }
+    }
+
+    if @caches.live_count >= live_before { return none }
+  }
 }
 
 fn Allocator.make_slab(edit self, cache: CacheId, edit kernel: Kernel) -> Bool {

@@ -42,6 +42,7 @@ type Cache { layout: Layout, lists: [ListId; 3] }
 
 pub type Caches {
   pub readonly pages: PagePool,
+  pub readonly live_count: Size,
   memory: List<u8>,
   caches: List<Cache>,
   lists: PageLists,
@@ -54,6 +55,7 @@ pub type Caches {
 pub fn Caches.new(page_count: PageCount) -> Caches {
   Caches {
     pages: PagePool.new(page_count),
+    live_count: 0,
     memory: List.filled(page_count * page_size, u8(0)),
     caches: [],
     lists: PageLists.new(page_count),
@@ -77,6 +79,7 @@ pub fn Caches.allocate(edit self, id: CacheId) -> Handle? {
   :free(next) = slab.slots[slot] else panic("the free list has only free slots")
 
   before = slab.occupancy()
+  @live_count += 1
   @last_serial += 1
   slab.slots[slot] = :in_use(@last_serial)
   slab.first_free = next
@@ -92,6 +95,7 @@ pub fn Caches.free(edit self, handle: Handle) fails NotInUse {
   edit slab = @slabs[handle.page] else panic("a live object is in a slab")
 
   before = slab.occupancy()
+  @live_count -= 1
   slab.slots[handle.slot] = :free(slab.first_free)
   slab.first_free = handle.slot
   slab.in_use -= 1

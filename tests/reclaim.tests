@@ -1,0 +1,145 @@
+// What happens when pages run short, and callbacks run in the middle of an allocation.
+
+import slab { Allocator, CacheId, Handle, Kind, NotInUse, Occupancy, OutOfMemory, page_size }
+
+type Kernel {
+  // The objects that each owner can spare.
+  spare: Map<Text, List<Handle>> = Map(),
+
+  // The owners that have been asked, in order.
+  asked: List<Text> = [],
+
+  // For callbacks that allocate: the cache to use, and whether each attempt succeeded.
+  scratch: CacheId? = none,
+  attempts: List<Bool> = [],
+}
+
+fn free_one(edit kernel: Kernel, edit allocator: Allocator<Kernel>, name: Str) {
+  kernel.asked.push(name)
+  handle = kernel.spare.get_or_insert(name, []).pop() else return
+  allocator.free(handle) catch _ { panic("a spare object is live") }
+}
+
+// Adds a cache whose owner gives up one spare object each time that it's asked.
+fn add(edit allocator: Allocator<Kernel>, name: Str, size: Int) -> CacheId {
+  allocator.add_cache(Kind { name, size, reclaim: free_one(_, _, name) })
+}
+
+fn allocate_many(
+  edit allocator: Allocator<Kernel>,
+  cache: CacheId,
+  edit kernel: Kernel,
+  count: Size,
+) -> List<Handle> {
+  List.filled_by(count, _ => allocator.allocate(cache, edit kernel))
+}
+
+// Returns a cache's empty, partial and full slabs.
+fn lists(allocator: Allocator<Kernel>, cache: CacheId) -> List<List<Int>> {
+  Occupancy.all.map(list => allocator.slabs(cache, list))
+}
+
+test "nobody is asked while an empty slab can be released" {
+  var allocator = Allocator<Kernel>.new(1), kernel = Kernel {}
+  tasks = add(edit allocator, "task", 1024)
+  timers = add(edit allocator, "timer", 64)
+  allocator.free(allocator.allocate(tasks, edit kernel))
+  _ = allocator.allocate(timers, edit kernel)
+  expect kernel.asked == []
+}
+
+test "a cache's own owner is asked first, and the object that it frees is reused" {
+  var allocator = Allocator<Kernel>.new(1), kernel = Kernel {}
+  _ = add(edit allocator, "timer", 64)
+  tasks = add(edit allocator, "task", 1024)
+  handles = allocate_many(edit allocator, tasks, edit kernel, 4)
+  kernel.spare["task"] = [handles[2]]
+
+  task = allocator.allocate(tasks, edit kernel)
+  expect kernel.asked == ["task"] and allocator.address(task) == 2048
+  expect lists(allocator, tasks) == [[], [], [0]]
+  expect allocator.free(handles[2]) fails NotInUse {}
+}
+
+test "owners are asked in rounds until a slab is empty, and no longer" {
+  var allocator = Allocator<Kernel>.new(2), kernel = Kernel {}
+  tasks = add(edit allocator, "task", 2048)
+  pipes = add(edit allocator, "pipe", page_size)
+  kernel.spare["task"] = allocate_many(edit allocator, tasks, edit kernel, 4)
+
+  _ = allocator.allocate(pipes, edit kernel)
+  expect kernel.asked == ["pipe", "task", "pipe", "task"]
+  expect lists(allocator, tasks) == [[], [], [0]] and lists(allocator, pipes) == [[], [], [1]]
+}
+
+test "an allocation fails after a round in which nobody frees anything" {
+  var allocator = Allocator<Kernel>.new(1), kernel = Kernel {}
+  tasks = add(edit allocator, "task", 2048)
+  pipes = add(edit allocator, "pipe", page_size)
+  handles = allocate_many(edit allocator, tasks, edit kernel, 2)
+  kernel.spare["task"] = [handles[0]]
+
+  expect allocator.allocate(pipes, edit kernel) fails OutOfMemory { name: "pipe" }
+  expect kernel.asked == ["pipe", "task", "pipe", "task"]
+  expect lists(allocator, tasks) == [[], [0], []] and allocator.is_live(handles[1])
+
+  // The failure doesn't stop the next allocation from reclaiming.
+  kernel.spare["task"] = [handles[1]]
+  expect allocator.allocate(pipes, edit kernel) succeeds
+}
+
+fn free_one_and_release(edit kernel: Kernel, edit allocator: Allocator<Kernel>) {
+  free_one(edit kernel, edit allocator, "pipe")
+  allocator.release_empty_slabs(edit kernel)
+}
+
+test "a callback may release a slab of the cache that's being allocated from" {
+  var allocator = Allocator<Kernel>.new(1), kernel = Kernel {}
+  pipes = allocator.add_cache(Kind { name: "pipe", size: page_size, reclaim: free_one_and_release })
+  kernel.spare["pipe"] = allocate_many(edit allocator, pipes, edit kernel, 1)
+  _ = allocator.allocate(pipes, edit kernel)
+  expect lists(allocator, pipes) == [[], [], [0]] and allocator.live_count() == 1
+}
+
+// Takes back the room that it frees, and then tries for more.
+fn free_one_and_allocate_two(edit kernel: Kernel, edit allocator: Allocator<Kernel>) {
+  free_one(edit kernel, edit allocator, "pipe")
+  cache = kernel.scratch else panic("the test sets it")
+  for _ in 0..2 {
+    handle = allocator.allocate(cache, edit kernel) catch _ {
+      kernel.attempts.push(false)
+      continue
+    }
+
+    kernel.attempts.push(true)
+    kernel.spare["pipe"] = [handle]
+  }
+}
+
+test "a callback that allocates isn't called from inside itself, or forever" {
+  var allocator = Allocator<Kernel>.new(1), kernel = Kernel {}
+  kind = Kind<Kernel> { name: "pipe", size: page_size, reclaim: free_one_and_allocate_two }
+  pipes = allocator.add_cache(kind)
+  kernel.scratch = pipes
+  kernel.spare["pipe"] = allocate_many(edit allocator, pipes, edit kernel, 1)
+
+  expect allocator.allocate(pipes, edit kernel) fails OutOfMemory { name: "pipe" }
+  expect kernel.asked == ["pipe"] and kernel.attempts == [true, false]
+  expect lists(allocator, pipes) == [[], [], [0]] and allocator.live_count() == 1
+}
+
+fn free_one_and_add_a_cache(edit kernel: Kernel, edit allocator: Allocator<Kernel>) {
+  free_one(edit kernel, edit allocator, "task")
+  if kernel.scratch is none {
+    kernel.scratch = add(edit allocator, "timer", 64) catch _ { panic("a timer fits") }
+  }
+}
+
+test "a cache that a callback adds is asked in the next round" {
+  var allocator = Allocator<Kernel>.new(1), kernel = Kernel {}
+  tasks = allocator.add_cache(Kind { name: "task", size: 2048, reclaim: free_one_and_add_a_cache })
+  pipes = add(edit allocator, "pipe", page_size)
+  kernel.spare["task"] = allocate_many(edit allocator, tasks, edit kernel, 2)
+  _ = allocator.allocate(pipes, edit kernel)
+  expect kernel.asked == ["pipe", "task", "pipe", "timer", "task"]
+}
