@@ -16,6 +16,7 @@ pub type ObjectSize = layout.ObjectSize
 pub type CacheId = caches.CacheId
 pub type Handle = caches.Handle
 pub type Occupancy = caches.Occupancy
+pub type Stats = caches.Stats
 pub type NotInUse = caches.NotInUse
 
 // Describes a kind of object. `Kernel` is your own type, with whatever state the callbacks need.
@@ -123,6 +124,9 @@ pub fn Allocator.address(self, handle: Handle) -> Size? { @caches.address(handle
 pub fn Allocator.live_count(self) -> Size { @caches.live_count }
 
 pub fn Allocator.free_pages(self) -> Size { @caches.pages.free_count }
+
+// It takes time in proportion to the cache's slabs.
+pub fn Allocator.stats(self, cache: CacheId) -> Stats { @caches.stats(cache) }
 
 // Returns the number of the first page of each slab on one of a cache's three lists.
 pub fn Allocator.slabs(self, cache: CacheId, list: Occupancy) -> List<Int> {

@@ -167,3 +167,27 @@ test "a page that changes caches keeps neither its bytes nor its handles" {
   for handle in old_handles { expect allocator.free(handle) fails NotInUse {} }
   expect allocator.is_live(pipe)
 }
+
+test "a cache's statistics count its own slabs and objects" {
+  var allocator = Allocator<Kernel>.new(32), kernel = Kernel {}
+  timers = allocator.add_cache(numbered("timer", 64))
+  pipes = allocator.add_cache(numbered("pipe", 2500))
+  _ = allocator.allocate(timers, edit kernel)
+  handles = List.filled_by(19, _ => allocator.allocate(pipes, edit kernel))
+  for handle in handles[..3] { allocator.free(handle) }
+  allocator.release_empty_slabs(edit kernel)
+  for handle in handles[3..9] { allocator.free(handle) }
+
+  expect allocator.stats(pipes) == Stats {
+    pages_per_slab: 2,
+    objects_per_slab: 3,
+    objects_in_use: 10,
+    full_slabs: 3,
+    partial_slabs: 1,
+    empty_slabs: 2,
+    slabs_made: 7,
+    slabs_released: 1,
+  }
+
+  expect allocator.live_count() == 11 and allocator.free_pages() == 19
+}

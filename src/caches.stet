@@ -38,7 +38,19 @@ type Slot = free(u32?) | in_use(Int)
 type Slab { cache: CacheId, slots: List<Slot>, first_free: u32?, in_use: Size }
 
 // A cache has a list of slabs for each Occupancy.
-type Cache { layout: Layout, lists: [ListId; 3] }
+type Cache { layout: Layout, lists: [ListId; 3], slabs_made: Int = 0, slabs_released: Int = 0 }
+
+// What a cache holds now, and how many slabs have come and gone.
+pub data Stats {
+  pages_per_slab: Size,
+  objects_per_slab: Size,
+  objects_in_use: Size,
+  full_slabs: Size,
+  partial_slabs: Size,
+  empty_slabs: Size,
+  slabs_made: Int,
+  slabs_released: Int,
+}
 
 pub type Caches {
   pub readonly pages: PagePool,
@@ -107,7 +119,7 @@ pub fn Caches.free(edit self, handle: Handle) fails NotInUse {
 // Makes an empty slab out of free pages, and constructs each of its objects. Returns false if
 // there's no free block that's large enough.
 pub fn Caches.make_slab(edit self, id: CacheId, construct: fn(edit [u8])) -> Bool {
-  cache = @caches[id.index]
+  edit cache = @caches[id.index]
   layout = cache.layout
   page = @pages.take_block(layout.order) else return false
 
@@ -124,13 +136,14 @@ pub fn Caches.make_slab(edit self, id: CacheId, construct: fn(edit [u8])) -> Boo
 
   @slabs[page] = Slab { cache: id, slots, first_free: 0, in_use: 0 }
   @lists.push_front(cache.list(:empty), page)
+  cache.slabs_made += 1
   true
 }
 
 // Destroys each object of one of the cache's empty slabs, and frees that slab's pages. Returns
 // false if the cache has no empty slab.
 pub fn Caches.release_slab(edit self, id: CacheId, destroy: fn(edit [u8])) -> Bool {
-  cache = @caches[id.index]
+  edit cache = @caches[id.index]
   layout = cache.layout
   page = @lists.first(cache.list(:empty)) else return false
 
@@ -142,6 +155,7 @@ pub fn Caches.release_slab(edit self, id: CacheId, destroy: fn(edit [u8])) -> Bo
   @lists.remove(page)
   @slabs[page] = none
   @pages.give_back(page, layout.order)
+  cache.slabs_released += 1
   true
 }
 
@@ -163,6 +177,27 @@ pub fn Caches.bytes(self, handle: Handle) -> edit [u8]? {
 // Returns the first page of each slab on one of a cache's lists.
 pub fn Caches.slabs_on(self, id: CacheId, occupancy: Occupancy) -> List<Page> {
   @lists.pages(@caches[id.index].list(occupancy))
+}
+
+// This walks the cache's lists, so that allocating and freeing have fewer counts to keep.
+pub fn Caches.stats(self, id: CacheId) -> Stats {
+  cache = @caches[id.index]
+  full = @slabs_on(id, :full)
+  partial = @slabs_on(id, :partial)
+  Stats {
+    pages_per_slab: cache.layout.page_count(),
+    objects_per_slab: cache.layout.capacity,
+    objects_in_use: (full + partial).sum(page => @listed_slab(page).in_use),
+    full_slabs: full.size,
+    partial_slabs: partial.size,
+    empty_slabs: @slabs_on(id, :empty).size,
+    slabs_made: cache.slabs_made,
+    slabs_released: cache.slabs_released,
+  }
+}
+
+fn Caches.listed_slab(self, page: Page) -> read Slab {
+  @slabs[page] else panic("a listed page starts a slab")
 }
 
 // Returns the slab that has a handle's object, if that object is still in use.
