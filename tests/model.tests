@@ -1,0 +1,256 @@
+// Runs the allocator beside a plain version, which keeps one list of slabs and searches it for
+// everything. The spec leaves open where a slab goes and which free object is picked, so the plain
+// version is told those, and checks that the rules allow them.
+
+import random
+import slab { Allocator, CacheId, Handle, Kind, NotInUse, Occupancy, page_size }
+
+// In pools this small, these give slabs of one, two and four pages, with one to four objects.
+const sizes = [1001, 2048, 2500, 4096, 9000]
+
+// Each object has the number that its constructor gave it in its first four bytes, and a mark that
+// its last user chose in its last four.
+data PlainObject { number: u32, mark: u32 = 0, handle: Handle? = none }
+data PlainSlab { kind: Int, page: Int, page_count: Int, objects: List<PlainObject> }
+
+fn PlainSlab.occupancy(self) -> Occupancy {
+  if @objects.all(object => object.handle is none) { return :empty }
+  if @objects.any(object => object.handle is none) { :partial } else { :full }
+}
+
+// What a reclaim callback does is generated too.
+type Action = allocate(u8) | free(u8) | free_again(u8) | release_empty_slabs
+type Step = now(Action) | when_asked(Action)
+
+// The plain version is also the allocator's kernel, so it sees every callback.
+type Plain {
+  page_count: Int,
+  caches: List<CacheId> = [],
+  slabs: List<PlainSlab> = [],
+  live: List<Handle> = [],
+  freed: List<Handle> = [],
+  last_number: u32 = 0,
+
+  // The objects that the allocator's current call has constructed and destroyed so far.
+  constructed: List<u32> = [],
+  destroyed: List<u32> = [],
+
+  // What callbacks will do next, and whose have run in the current allocation.
+  pending: List<Action> = [],
+  asked: Set<Int> = Set(),
+  is_in_callback: Bool = false,
+}
+
+fn construct(edit plain: Plain, edit object: [u8], kind: Int) {
+  expect object.size == sizes[kind] and object == List.filled(object.size, u8(0))
+  plain.last_number += 1
+  object.store_le32(0, plain.last_number)
+  plain.constructed.push(plain.last_number)
+}
+
+fn destroy(edit plain: Plain, edit object: [u8], kind: Int) {
+  expect object.size == sizes[kind]
+  plain.destroyed.push(object.load_le32(0))
+}
+
+fn reclaim(edit plain: Plain, edit allocator: Allocator<Plain>, kind: Int) {
+  expect not plain.is_in_callback
+  plain.forget_released_slabs()
+  plain.compare(allocator)
+  expect plain.slabs.all(each => each.occupancy() != :empty)
+
+  plain.asked.add(kind)
+  action = plain.pending.pop() else return
+  plain.is_in_callback = true
+  plain.perform(edit allocator, action)
+  plain.is_in_callback = false
+}
+
+fn Plain.perform(edit self, edit allocator: Allocator<Plain>, action: Action) {
+  match action {
+    :allocate(pick) => @allocate(edit allocator, Int(pick) % @caches.size)
+    :free(pick) => if not @live.is_empty() {
+      handle = @live.remove(Int(pick) % @live.size)
+      expect allocator.free(handle) succeeds
+      @freed.push(handle)
+      for edit each in @slabs {
+        for edit object in each.objects {
+          if object.handle == handle { object.handle = none }
+        }
+      }
+    }
+    :free_again(pick) => if not @freed.is_empty() {
+      expect allocator.free(@freed[Int(pick) % @freed.size]) fails NotInUse {}
+    }
+    :release_empty_slabs => {
+      allocator.release_empty_slabs(edit self)
+      @forget_released_slabs()
+      expect @slabs.all(each => each.occupancy() != :empty)
+    }
+  }
+
+  @compare(allocator)
+}
+
+fn Plain.allocate(edit self, edit allocator: Allocator<Plain>, kind: Int) {
+  cache = @caches[kind]
+  stats = allocator.stats(cache)
+  had_room = @has_room(kind, stats.pages_per_slab)
+  slab_count = @slabs.size
+  if not @is_in_callback { @asked = Set() }
+
+  handle = allocator.allocate(cache, edit self) catch _ {
+    @forget_released_slabs()
+    expect not @has_room(kind, stats.pages_per_slab)
+    expect @slabs.all(each => each.occupancy() != :empty)
+    expect @is_in_callback or @asked.size == @caches.size
+    return
+  }
+
+  @forget_released_slabs()
+  if had_room {
+    expect @slabs.size == slab_count and (@is_in_callback or @asked.is_empty())
+  }
+
+  address = allocator.address(handle) else panic("a new object is live")
+  if not @constructed.is_empty() {
+    expect not @has_slab(kind, :partial) and not @has_slab(kind, :empty)
+    expect @constructed.size == stats.objects_per_slab
+    objects = replace(edit @constructed, []).map(number => PlainObject { number })
+    page = address / page_size
+    @slabs.push(PlainSlab { kind, page, page_count: stats.pages_per_slab, objects })
+  }
+
+  edit bytes = allocator.bytes(handle) else panic("a new object is live")
+  @note_allocated(kind, handle, edit bytes)
+}
+
+fn Plain.note_allocated(edit self, kind: Int, handle: Handle, edit bytes: [u8]) {
+  number = bytes.load_le32(0)
+  had_partial = @has_slab(kind, :partial)
+  edit home = @slabs.first_where(each => each.objects.any(object => object.number == number))
+    else panic("the object was constructed, and not destroyed")
+
+  expect home.kind == kind and (home.occupancy() == :partial) == had_partial
+  edit object = home.objects.first_where(each => each.number == number) else panic("it's there")
+  expect object.handle is none and bytes.load_le32(bytes.size - 4) == object.mark
+  expect not @live.has(handle) and not @freed.has(handle)
+
+  object.handle = handle
+  object.mark = u32(@live.size + @freed.size + 1)
+  bytes.store_le32(bytes.size - 4, object.mark)
+  @live.push(handle)
+}
+
+// Whatever was destroyed must be all the objects of some empty slabs, once each.
+fn Plain.forget_released_slabs(edit self) {
+  destroyed = replace(edit @destroyed, [])
+  released = @slabs.filter(each => destroyed.has(each.objects[0].number))
+  expect released.all(each => each.occupancy() == :empty)
+  numbers = released.flat_map(each => each.objects.map(object => object.number))
+  expect destroyed.sorted() == numbers.sorted()
+  @slabs.retain(each => not released.has(each))
+}
+
+fn Plain.has_slab(self, kind: Int, occupancy: Occupancy) -> Bool {
+  @slabs.any(each => each.kind == kind and each.occupancy() == occupancy)
+}
+
+fn Plain.has_room(self, kind: Int, pages_per_slab: Int) -> Bool {
+  @has_slab(kind, :partial)
+    or @has_slab(kind, :empty)
+    or @slabs_per_page().chunks(pages_per_slab).any(run => run == List.filled(pages_per_slab, 0))
+}
+
+fn Plain.slabs_per_page(self) -> List<Int> {
+  var counts = List.filled(@page_count, 0)
+  for each in @slabs {
+    for page in each.page..each.page + each.page_count { counts[page] += 1 }
+  }
+
+  counts
+}
+
+fn Plain.compare(self, allocator: Allocator<Plain>) {
+  expect @constructed.is_empty() and @destroyed.is_empty()
+  expect @slabs_per_page().all(count => count <= 1)
+  expect allocator.free_pages() == @slabs_per_page().count(count => count == 0)
+  expect allocator.live_count() == @live.size
+  expect not @freed.any(handle => allocator.is_live(handle))
+
+  for kind, cache in @caches {
+    for list in Occupancy.all {
+      matching = @slabs.filter(each => each.kind == kind and each.occupancy() == list)
+      expect allocator.slabs(cache, list).sorted() == matching.map(each => each.page).sorted()
+    }
+  }
+
+  for each in @slabs { each.compare_objects(allocator) }
+}
+
+// Each live object is intact, inside its slab, and clear of the others.
+fn PlainSlab.compare_objects(self, allocator: Allocator<Plain>) {
+  size = sizes[@kind]
+  var starts = List<Int>()
+  for object in @objects {
+    handle = object.handle else continue
+    bytes = allocator.bytes(handle) else panic("the object is live")
+    expect bytes.size == size
+    expect bytes.load_le32(0) == object.number and bytes.load_le32(size - 4) == object.mark
+
+    start = allocator.address(handle) else panic("the object is live")
+    expect @page * page_size <= start and start + size <= (@page + @page_count) * page_size
+    expect starts.all(other => (other - start).abs() >= size)
+    starts.push(start)
+  }
+}
+
+fn run(page_count: Int, steps: [Step]) {
+  var allocator = Allocator<Plain>.new(page_count), plain = Plain { page_count }
+  for kind, size in sizes {
+    plain.caches.push(allocator.add_cache(Kind {
+      name: "kind {kind}",
+      size,
+      construct: construct(_, _, kind),
+      destroy: destroy(_, _, kind),
+      reclaim: reclaim(_, _, kind),
+    }))
+  }
+
+  for step in steps {
+    match step {
+      :now(action) => plain.perform(edit allocator, action)
+      :when_asked(action) => plain.pending.push(action)
+    }
+  }
+
+  // After a shutdown, every object has been destroyed and every page is free.
+  while not plain.live.is_empty() { plain.perform(edit allocator, :free(0)) }
+  plain.perform(edit allocator, :release_empty_slabs)
+  expect plain.slabs.is_empty() and allocator.free_pages() == page_count
+}
+
+type SmallPool = Int where 4 <= it <= 20
+
+test "it agrees with the plain version" (page_count: SmallPool, steps: List<Step>) {
+  run(page_count, steps)
+}
+
+// Generated lists are too short to keep a pool full, so these steps mostly allocate, and leave most
+// of the freeing to callbacks.
+test "it agrees with the plain version while pages are short" (page_count: SmallPool, seed: u32) {
+  var rng = random.new(seed)
+  steps = List<Step>.filled_by(150, _ => {
+    pick = u8(rng.below(256))
+    match rng.below(20) {
+      0..=8 => :now(:allocate(pick))
+      9..=10 => :now(:free(pick))
+      11 => :now(:free_again(pick))
+      12 => :when_asked(:allocate(pick))
+      13 => :when_asked(if pick < 128 { :free_again(pick) } else { :release_empty_slabs })
+      else => :when_asked(:free(pick))
+    }
+  })
+
+  run(page_count, steps)
+}
