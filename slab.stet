@@ -10,6 +10,7 @@ import ./src/layout { Layout }
 import ./src/page_pool
 
 pub const page_size = layout.page_size
+pub const handle_size = caches.handle_size
 
 pub type PageCount = page_pool.PageCount
 pub type ObjectSize = layout.ObjectSize

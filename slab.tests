@@ -191,3 +191,32 @@ test "a cache's statistics count its own slabs and objects" {
 
   expect allocator.live_count() == 11 and allocator.free_pages() == 19
 }
+
+test "one object can hold a handle to another" {
+  var allocator = Allocator<Kernel>.new(2), kernel = Kernel {}
+  tasks = allocator.add_cache(numbered("task", 64))
+  timers = allocator.add_cache(Kind { name: "timer", size: 8 + handle_size })
+  timer = allocator.allocate(timers, edit kernel)
+  task = List.filled_by(3, _ => allocator.allocate(tasks, edit kernel))[2]
+
+  edit bytes = allocator.bytes(timer) else panic("it's live")
+  unset = Handle.load(bytes, 8)
+  task.store(edit bytes, 8)
+  expect Handle.load(bytes, 8) == task
+  expect allocator.free(unset) fails NotInUse {}
+}
+
+test "a handle that's read from stray bytes frees nothing" (page: u32, slot: u32, serial: u64) {
+  var allocator = Allocator<Kernel>.new(4), kernel = Kernel {}
+  tasks = allocator.add_cache(numbered("task", half_page))
+  task = allocator.allocate(tasks, edit kernel)
+  stray = Handle.load(concat([page.le_bytes(), slot.le_bytes(), serial.le_bytes()]), 0)
+  if stray != task { expect allocator.free(stray) fails NotInUse {} }
+  expect allocator.is_live(task) and allocator.live_count() == 1
+}
+
+expect "{NotInUse {}}" == "the handle doesn't refer to an object that's in use"
+expect "{OutOfMemory { name: "pipe" }}" == "there's no memory for another pipe"
+
+expect "{ObjectTooLarge { name: "pipe", size: 9000 }}"
+  == "a pipe of 9000 bytes is too large for the pool"

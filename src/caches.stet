@@ -18,11 +18,35 @@ CacheId is Equal
 
 // Refers to an object from its allocation until it's freed. No two allocations get the same serial,
 // so an old handle can't match a later object, even in a new slab on the same page.
-pub type Handle { page: Page, slot: u32, serial: Int }
+pub type Handle { page: Page, slot: u32, serial: u64 }
 
 Handle is Equal
 
-// The handle's object has been freed already.
+// How many bytes a handle takes when it's stored in an object.
+pub const handle_size = 16
+
+// Writes the handle at an offset, so that one object can refer to another.
+pub fn Handle.store(self, edit object: [u8], at: Size) {
+  require at + handle_size <= object.size
+
+  object.store_le32(at, @page)
+  object.store_le32(at + 4, @slot)
+  object.store_le64(at + 8, @serial)
+}
+
+// Reads a handle that was stored. It's checked when it's used, like any other. Serials start at 1,
+// so zeroed bytes give one that's never live, like a null pointer.
+pub fn Handle.load(object: [u8], at: Size) -> Handle {
+  require at + handle_size <= object.size
+
+  Handle {
+    page: object.load_le32(at),
+    slot: object.load_le32(at + 4),
+    serial: object.load_le64(at + 8),
+  }
+}
+
+// The handle's object has been freed already, or it never had one.
 pub data NotInUse {}
 
 NotInUse is Shown {
@@ -33,7 +57,7 @@ NotInUse is Shown {
 pub type Occupancy = empty | partial | full
 
 // A free slot has the number of the slab's next free slot, and one that's in use has its serial.
-type Slot = free(u32?) | in_use(Int)
+type Slot = free(u32?) | in_use(u64)
 
 type Slab { cache: CacheId, slots: List<Slot>, first_free: u32?, in_use: Size }
 
@@ -61,7 +85,7 @@ pub type Caches {
 
   // For each page, the slab that starts there, if one does. A slab is known by its first page.
   slabs: List<Slab?>,
-  last_serial: Int,
+  last_serial: u64,
 }
 
 pub fn Caches.new(page_count: PageCount) -> Caches {
