@@ -17,9 +17,15 @@ pub type Layout {
   pub readonly order: Order,
   pub readonly capacity: Size,
 }
+  claim 1 <= @object_size <= @stride and @stride % alignment == 0
+  claim @capacity >= 1 and @capacity * @stride <= page_size << @order
 
 // Returns none if the pool has no block that's large enough for one object.
 pub fn Layout.choose(object_size: ObjectSize, page_count: PageCount) -> Layout? {
+  claim if result is some(chosen) {
+    chosen.object_size == object_size and chosen.page_count() <= page_count
+  }
+
   pool_size = page_count * page_size
   if object_size > pool_size { return none }
   stride = object_size.round_up(alignment)
@@ -39,6 +45,16 @@ pub fn Layout.page_count(self) -> Size { 1 << @order }
 
 // How far an object is from the start of its slab, in bytes.
 pub fn Layout.offset(self, slot: Size) -> Size { slot * @stride }
+
+// The objects of one slab are aligned, are inside it, and don't overlap.
+pub proof fn objects_are_apart(layout: Layout, slot: Size, later_slot: Size) {
+  require slot < layout.capacity
+  claim layout.offset(slot) % alignment == 0
+  claim layout.offset(slot) + layout.object_size <= layout.page_count() * page_size
+  claim if slot < later_slot < layout.capacity {
+    layout.offset(slot) + layout.object_size <= layout.offset(later_slot)
+  }
+}
 
 fn block_size(order: Order) -> Size { page_size << order }
 
