@@ -5,6 +5,7 @@
 
 pub module
 
+import cost
 import ./src/caches { Caches }
 import ./src/layout { Layout }
 import ./src/page_pool
@@ -102,7 +103,17 @@ pub fn Allocator.allocate(edit self, cache: CacheId, edit kernel: Kernel) -> Han
 
 // Returns an object to its cache. Put it back in its constructed state first, because its next user
 // gets it as it is.
-pub fn Allocator.free(edit self, handle: Handle) fails NotInUse { @caches.free(handle) }
+pub fn Allocator.free(edit self, handle: Handle) fails NotInUse {
+  claim fails == not (old self).is_live(handle)
+  claim if fails { identical(self, old self) } else { @caches.has_expired(handle) }
+  claim every other: Handle {
+    other == handle or @is_live(other) == (old self).is_live(other)
+  }
+
+  claim cost.steps() <= 10
+
+  @caches.free(handle)
+}
 
 // Releases every empty slab, which destroys its objects. Call this at shutdown, after the last
 // `free`, because dropping an allocator destroys nothing.

@@ -7,6 +7,7 @@
 // The bookkeeping is kept outside the pool. The usual trick of threading the free list through the
 // free objects would spoil what their constructors built.
 
+import cost
 import ./layout { Layout, page_size }
 import ./page_lists { ListId, Page, PageLists }
 import ./page_pool { PageCount, PagePool }
@@ -87,6 +88,14 @@ pub type Caches {
   slabs: List<Slab?>,
   last_serial: u64,
 }
+  claim serials_are_issued(@slabs, @last_serial)
+
+  // Nothing brings a freed handle back to life.
+  claim every pub method except [bytes] {
+    every handle: Handle {
+      if (old self).has_expired(handle) { @has_expired(handle) }
+    }
+  }
 
 pub fn Caches.new(page_count: PageCount) -> Caches {
   Caches {
@@ -108,6 +117,15 @@ pub fn Caches.add(edit self, layout: Layout) -> CacheId {
 // Takes a free object from a partial slab, or else from an empty one. Returns none if the cache has
 // neither.
 pub fn Caches.allocate(edit self, id: CacheId) -> Handle? {
+  claim if result is some(handle) { @is_live(handle) and not (old self).is_live(handle) }
+  claim every other: Handle {
+    result == other or @is_live(other) == (old self).is_live(other)
+  }
+
+  claim @memory == old @memory
+  claim cost.steps() <= 10
+  claim never allocates
+
   cache = @caches[id.index]
   page = try (@lists.first(cache.list(:partial)) else @lists.first(cache.list(:empty)))
   edit slab = @slabs[page] else panic("a listed page starts a slab")
@@ -127,6 +145,16 @@ pub fn Caches.allocate(edit self, id: CacheId) -> Handle? {
 
 // Returns an object to its slab, and leaves its bytes as they are.
 pub fn Caches.free(edit self, handle: Handle) fails NotInUse {
+  claim fails == not (old self).is_live(handle)
+  claim if fails { identical(self, old self) } else { @has_expired(handle) }
+  claim every other: Handle {
+    other == handle or @is_live(other) == (old self).is_live(other)
+  }
+
+  claim @memory == old @memory
+  claim cost.steps() <= 10
+  claim never allocates
+
   if not @is_live(handle) { fail NotInUse {} }
   edit slab = @slabs[handle.page] else panic("a live object is in a slab")
 
@@ -239,4 +267,21 @@ fn Slab.occupancy(self) -> Occupancy {
 
 fn address_of(page: Page, slot: Size, layout: Layout) -> Size {
   Int(page) * page_size + layout.offset(slot)
+}
+
+// The claims above are written in terms of these definitions, which are never compiled.
+
+// Whether a handle's serial has been handed out already, and it has no object now.
+pub spec fn Caches.has_expired(self, handle: Handle) -> Bool {
+  handle.serial <= @last_serial and not @is_live(handle)
+}
+
+spec fn serials_are_issued(slabs: [Slab?], last_serial: u64) -> Bool {
+  every entry in slabs {
+    if entry is some(slab) {
+      every slot in slab.slots {
+        if slot is :in_use(serial) { serial <= last_serial }
+      }
+    }
+  }
 }
