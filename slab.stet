@@ -88,6 +88,12 @@ pub fn Allocator.add_cache(edit self, take kind: Kind<Kernel>) -> CacheId fails 
 // that `kernel` lets them find.
 pub fn Allocator.allocate(edit self, cache: CacheId, edit kernel: Kernel) -> Handle
     fails OutOfMemory {
+  claim if succeeds { @is_live(result) }
+  claim if (old self).caches.has_room(cache) { succeeds }
+  claim if succeeds {
+    if (old self).caches.has_room(cache) { cost.steps() <= 20 }
+  }
+
   if @find_object(cache, edit kernel) is some(handle) { return handle }
 
   // A callback that allocates doesn't set off the callbacks again, since that might never end.

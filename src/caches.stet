@@ -117,6 +117,7 @@ pub fn Caches.add(edit self, layout: Layout) -> CacheId {
 // Takes a free object from a partial slab, or else from an empty one. Returns none if the cache has
 // neither.
 pub fn Caches.allocate(edit self, id: CacheId) -> Handle? {
+  claim (result is not none) == (old self).has_room(id)
   claim if result is some(handle) { @is_live(handle) and not (old self).is_live(handle) }
   claim every other: Handle {
     result == other or @is_live(other) == (old self).is_live(other)
@@ -274,6 +275,12 @@ fn address_of(page: Page, slot: Size, layout: Layout) -> Size {
 // Whether a handle's serial has been handed out already, and it has no object now.
 pub spec fn Caches.has_expired(self, handle: Handle) -> Bool {
   handle.serial <= @last_serial and not @is_live(handle)
+}
+
+// Whether a cache has a slab on its partial list or its empty list.
+pub spec fn Caches.has_room(self, id: CacheId) -> Bool {
+  cache = @caches[id.index]
+  @lists.first(cache.list(:partial)) is not none or @lists.first(cache.list(:empty)) is not none
 }
 
 spec fn serials_are_issued(slabs: [Slab?], last_serial: u64) -> Bool {
