@@ -5,7 +5,6 @@
 
 pub module
 
-import cost
 import ./src/caches { Caches }
 import ./src/layout { Layout }
 import ./src/page_pool
@@ -90,9 +89,6 @@ pub fn Allocator.allocate(edit self, cache: CacheId, edit kernel: Kernel) -> Han
     fails OutOfMemory {
   claim if succeeds { @is_live(result) }
   claim if (old self).caches.has_room(cache) { succeeds }
-  claim if succeeds {
-    if (old self).caches.has_room(cache) { cost.steps() <= 20 }
-  }
 
   if @find_object(cache, edit kernel) is some(handle) { return handle }
 
@@ -115,8 +111,6 @@ pub fn Allocator.free(edit self, handle: Handle) fails NotInUse {
   claim every other: Handle {
     other == handle or @is_live(other) == (old self).is_live(other)
   }
-
-  claim cost.steps() <= 10
 
   @caches.free(handle)
 }

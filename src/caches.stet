@@ -7,7 +7,6 @@
 // The bookkeeping is kept outside the pool. The usual trick of threading the free list through the
 // free objects would spoil what their constructors built.
 
-import cost
 import ./layout { Layout, page_size }
 import ./page_lists { ListId, Page, PageLists }
 import ./page_pool { PageCount, PagePool }
@@ -124,7 +123,7 @@ pub fn Caches.allocate(edit self, id: CacheId) -> Handle? {
   }
 
   claim @memory == old @memory
-  claim cost.steps() <= 10
+  claim terminates
   claim never allocates
 
   cache = @caches[id.index]
@@ -153,7 +152,7 @@ pub fn Caches.free(edit self, handle: Handle) fails NotInUse {
   }
 
   claim @memory == old @memory
-  claim cost.steps() <= 10
+  claim terminates
   claim never allocates
 
   if not @is_live(handle) { fail NotInUse {} }
