@@ -20,3 +20,11 @@
 ## Other rules
 - Under pressure, empty slabs are released one at a time, from the earliest cache that has one, and
   only until the new slab fits. Those that were released stay so if the allocation then fails.
+- A slab is the smallest block that holds one object. It doubles while more than an eighth of it
+  would be wasted, but not past an eighth of the pool.
+- A kind is too large if it doesn't fit in the pool's largest block, so a pool of three pages can't
+  hold an object of more than two.
+- A constructor always starts from zeroed bytes, and can't fail.
+- A handle that's loaded from zeroed bytes is never live.
+- A cache that a reclaim callback adds isn't asked until the next round.
+- A size below 1, or a page count outside its range, is the caller's bug, and panics.
