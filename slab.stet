@@ -87,8 +87,8 @@ pub fn Allocator.add_cache(edit self, take kind: Kind<Kernel>) -> CacheId fails 
 // that `kernel` lets them find.
 pub fn Allocator.allocate(edit self, cache: CacheId, edit kernel: Kernel) -> Handle
     fails OutOfMemory {
-  claim if succeeds { @is_live(result) }
-  claim if (old self).caches.has_room(cache) { succeeds }
+  tested claim if succeeds { @is_live(result) }
+  tested claim if (old self).caches.has_room(cache) { succeeds }
 
   if @find_object(cache, edit kernel) is some(handle) { return handle }
 
@@ -106,9 +106,9 @@ pub fn Allocator.allocate(edit self, cache: CacheId, edit kernel: Kernel) -> Han
 // Returns an object to its cache. Put it back in its constructed state first, because its next user
 // gets it as it is.
 pub fn Allocator.free(edit self, handle: Handle) fails NotInUse {
-  claim fails == not (old self).is_live(handle)
-  claim if fails { identical(self, old self) } else { @caches.has_expired(handle) }
-  claim every other: Handle {
+  tested claim fails == not (old self).is_live(handle)
+  tested claim if fails { identical(self, old self) } else { @caches.has_expired(handle) }
+  tested claim every other: Handle {
     other == handle or @is_live(other) == (old self).is_live(other)
   }
 

@@ -215,6 +215,24 @@ test "a handle that's read from stray bytes frees nothing" (page: u32, slot: u32
   expect allocator.is_live(task) and allocator.live_count() == 1
 }
 
+// A free slot's word is a slot's number with its bits flipped, and stray bytes could match that.
+test "no stray handle matches a free slot" {
+  var allocator = Allocator<Kernel>.new(1), kernel = Kernel {}
+  timers = allocator.add_cache(Kind { name: "timer", size: 8 })
+  handles = List.filled_by(3, _ => allocator.allocate(timers, edit kernel))
+  for handle in handles[..2] { allocator.free(handle) }
+
+  for slot in [u32(0), 1, 3, 511, 512, 65_538] {
+    for low in u64(0)..=513 {
+      for serial in [low, ~low] {
+        stray = Handle.load(concat([u32(0).le_bytes(), slot.le_bytes(), serial.le_bytes()]), 0)
+        expect not allocator.is_live(stray) and allocator.bytes(stray) is none
+        expect allocator.free(stray) fails NotInUse {}
+      }
+    }
+  }
+}
+
 expect "{NotInUse {}}" == "the handle doesn't refer to an object that's in use"
 expect "{OutOfMemory { name: "pipe" }}" == "there's no memory for another pipe"
 

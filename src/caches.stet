@@ -7,7 +7,7 @@
 // The bookkeeping is kept outside the pool. The usual trick of threading the free list through the
 // free objects would spoil what their constructors built.
 
-import ./layout { Layout, page_size }
+import ./layout { Layout, max_capacity, page_size }
 import ./page_lists { ListId, Page, PageLists }
 import ./page_pool { PageCount, PagePool }
 
@@ -56,10 +56,15 @@ NotInUse is Shown {
 // How many of a slab's objects are in use: none, some or all.
 pub type Occupancy = empty | partial | full
 
-// A free slot has the number of the slab's next free slot, and one that's in use has its serial.
-type Slot = free(u32?) | in_use(u64)
+// A slab has a word for each of its slots. While the object is in use, that's its serial. While
+// it's free, it's the number of the next free slot with every bit flipped, which is above any
+// serial. The last free slot leads to the number after the slab's last slot.
+const max_serial = u64.max_value() - max_capacity - 1
 
-type Slab { cache: CacheId, slots: List<Slot>, first_free: u32?, in_use: Size }
+type Serial = u64 where it <= max_serial
+
+// A page that starts no slab has one with no slots.
+type Slab { slots: List<u64> = [], cache: u32 = 0, first_free: u16 = 0, in_use: u16 = 0 }
 
 // A cache has a list of slabs for each Occupancy.
 type Cache { layout: Layout, lists: [ListId; 3], slabs_made: Int = 0, slabs_released: Int = 0 }
@@ -84,8 +89,8 @@ pub type Caches {
   lists: PageLists,
 
   // For each page, the slab that starts there, if one does. A slab is known by its first page.
-  slabs: List<Slab?>,
-  last_serial: u64,
+  slabs: List<Slab>,
+  last_serial: Serial,
 }
   claim serials_are_issued(@slabs, @last_serial)
 
@@ -103,7 +108,7 @@ pub fn Caches.new(page_count: PageCount) -> Caches {
     memory: List.filled(page_count * page_size, u8(0)),
     caches: [],
     lists: PageLists.new(page_count),
-    slabs: List.filled_by(page_count, _ => none),
+    slabs: List.filled_by(page_count, _ => Slab {}),
     last_serial: 0,
   }
 }
@@ -116,27 +121,24 @@ pub fn Caches.add(edit self, layout: Layout) -> CacheId {
 // Takes a free object from a partial slab, or else from an empty one. Returns none if the cache has
 // neither.
 pub fn Caches.allocate(edit self, id: CacheId) -> Handle? {
-  claim (result is not none) == (old self).has_room(id)
-  claim if result is some(handle) { @is_live(handle) and not (old self).is_live(handle) }
-  claim every other: Handle {
+  tested claim (result is not none) == (old self).has_room(id)
+  tested claim if result is some(handle) { @is_live(handle) and not (old self).is_live(handle) }
+  tested claim every other: Handle {
     result == other or @is_live(other) == (old self).is_live(other)
   }
 
-  claim @memory == old @memory
+  tested claim @memory == old @memory
   claim terminates
   claim never allocates
 
   cache = @caches[id.index]
   page = try (@lists.first(cache.list(:partial)) else @lists.first(cache.list(:empty)))
-  edit slab = @slabs[page] else panic("a listed page starts a slab")
-  slot = slab.first_free else panic("a slab that isn't full has a free slot")
-  :free(next) = slab.slots[slot] else panic("the free list has only free slots")
-
+  edit slab = @slabs[page]
+  slot = slab.first_free
   before = slab.occupancy()
   @live_count += 1
   @last_serial += 1
-  slab.slots[slot] = :in_use(@last_serial)
-  slab.first_free = next
+  slab.first_free = u16(~replace(edit slab.slots[slot], @last_serial))
   slab.in_use += 1
   if slab.occupancy() != before { @lists.move_to(cache.list(slab.occupancy()), page) }
 
@@ -145,26 +147,26 @@ pub fn Caches.allocate(edit self, id: CacheId) -> Handle? {
 
 // Returns an object to its slab, and leaves its bytes as they are.
 pub fn Caches.free(edit self, handle: Handle) fails NotInUse {
-  claim fails == not (old self).is_live(handle)
-  claim if fails { identical(self, old self) } else { @has_expired(handle) }
-  claim every other: Handle {
+  tested claim fails == not (old self).is_live(handle)
+  tested claim if fails { identical(self, old self) } else { @has_expired(handle) }
+  tested claim every other: Handle {
     other == handle or @is_live(other) == (old self).is_live(other)
   }
 
-  claim @memory == old @memory
+  tested claim @memory == old @memory
   claim terminates
   claim never allocates
 
   if not @is_live(handle) { fail NotInUse {} }
-  edit slab = @slabs[handle.page] else panic("a live object is in a slab")
+  edit slab = @slabs[handle.page]
 
   before = slab.occupancy()
   @live_count -= 1
-  slab.slots[handle.slot] = :free(slab.first_free)
-  slab.first_free = handle.slot
+  slab.slots[handle.slot] = ~u64(slab.first_free)
+  slab.first_free = u16(handle.slot)
   slab.in_use -= 1
   if slab.occupancy() != before {
-    @lists.move_to(@caches[slab.cache.index].list(slab.occupancy()), handle.page)
+    @lists.move_to(@caches[slab.cache].list(slab.occupancy()), handle.page)
   }
 }
 
@@ -182,11 +184,11 @@ pub fn Caches.make_slab(edit self, id: CacheId, construct: fn(edit [u8])) -> Boo
     construct(edit object)
   }
 
-  slots = List<Slot>.filled_by(layout.capacity, slot => {
-    :free(if slot + 1 < layout.capacity { u32(slot + 1) } else { none })
-  })
+  @slabs[page] = Slab {
+    slots: List.filled_by(layout.capacity, slot => ~u64(slot + 1)),
+    cache: id.index,
+  }
 
-  @slabs[page] = Slab { cache: id, slots, first_free: 0, in_use: 0 }
   @lists.push_front(cache.list(:empty), page)
   cache.slabs_made += 1
   true
@@ -205,7 +207,7 @@ pub fn Caches.release_slab(edit self, id: CacheId, destroy: fn(edit [u8])) -> Bo
   }
 
   @lists.remove(page)
-  @slabs[page] = none
+  @slabs[page] = Slab {}
   @pages.give_back(page, layout.order)
   cache.slabs_released += 1
   true
@@ -216,13 +218,13 @@ pub fn Caches.is_live(self, handle: Handle) -> Bool { @slab_of(handle) is not no
 // Returns where a live object starts, in bytes from the start of the pool.
 pub fn Caches.address(self, handle: Handle) -> Size? {
   slab = try @slab_of(handle)
-  address_of(handle.page, handle.slot, @caches[slab.cache.index].layout)
+  address_of(handle.page, handle.slot, @caches[slab.cache].layout)
 }
 
 pub fn Caches.bytes(self, handle: Handle) -> edit [u8]? {
   slab = try @slab_of(handle)
-  layout = @caches[slab.cache.index].layout
-  start = address_of(handle.page, handle.slot, layout)
+  layout = @caches[slab.cache].layout
+  start = address_of(handle.page, u16(handle.slot), layout)
   @memory[start..start + layout.object_size]
 }
 
@@ -239,7 +241,7 @@ pub fn Caches.stats(self, id: CacheId) -> Stats {
   Stats {
     pages_per_slab: cache.layout.page_count(),
     objects_per_slab: cache.layout.capacity,
-    objects_in_use: (full + partial).sum(page => @listed_slab(page).in_use),
+    objects_in_use: (full + partial).sum(page => Int(@slabs[page].in_use)),
     full_slabs: full.size,
     partial_slabs: partial.size,
     empty_slabs: @slabs_on(id, :empty).size,
@@ -248,15 +250,11 @@ pub fn Caches.stats(self, id: CacheId) -> Stats {
   }
 }
 
-fn Caches.listed_slab(self, page: Page) -> read Slab {
-  @slabs[page] else panic("a listed page starts a slab")
-}
-
 // Returns the slab that has a handle's object, if that object is still in use.
 fn Caches.slab_of(self, handle: Handle) -> read Slab? {
-  slab = try (try @slabs.get(handle.page))
-  slot = try slab.slots.get(handle.slot)
-  if slot is :in_use(serial) and serial == handle.serial { slab } else { none }
+  slab = try @slabs.get(handle.page)
+  serial = try slab.slots.get(handle.slot)
+  if serial == handle.serial and serial <= max_serial { slab } else { none }
 }
 
 fn Cache.list(self, occupancy: Occupancy) -> ListId { @lists[Int(occupancy)] }
@@ -265,7 +263,7 @@ fn Slab.occupancy(self) -> Occupancy {
   if @in_use == 0 { :empty } else if @in_use < @slots.size { :partial } else { :full }
 }
 
-fn address_of(page: Page, slot: Size, layout: Layout) -> Size {
+fn address_of(page: Page, slot: Size, layout: Layout) -> Int {
   Int(page) * page_size + layout.offset(slot)
 }
 
@@ -282,12 +280,8 @@ pub spec fn Caches.has_room(self, id: CacheId) -> Bool {
   @lists.first(cache.list(:partial)) is not none or @lists.first(cache.list(:empty)) is not none
 }
 
-spec fn serials_are_issued(slabs: [Slab?], last_serial: u64) -> Bool {
-  every entry in slabs {
-    if entry is some(slab) {
-      every slot in slab.slots {
-        if slot is :in_use(serial) { serial <= last_serial }
-      }
-    }
+spec fn serials_are_issued(slabs: [Slab], last_serial: u64) -> Bool {
+  every slab in slabs {
+    every word in slab.slots { word <= last_serial or word > max_serial }
   }
 }

@@ -1,19 +1,25 @@
 // Decides how large a cache's slabs are, and where the objects go in one.
 
-import ./page_pool { Order, PageCount }
+import ./page_pool { Order, PageCount, max_order }
 
 pub const page_size = 4096
 
 // Every object starts at a multiple of this, which suits any field up to a u64.
 pub const alignment = 8
 
+// A slab only grows past one page for objects so large that few fit.
+pub const max_capacity = page_size / alignment
+
 pub type ObjectSize = Int where it >= 1
+
+// No slab is larger than the largest pool. With that range, finding an object can't overflow.
+type Span = Int where 0 <= it <= page_size << max_order
 
 // A slab is one block of pages with `capacity` objects in it, `stride` bytes apart. It holds
 // nothing else, since the bookkeeping is kept outside the pool.
 pub type Layout {
-  pub readonly object_size: Size,
-  pub readonly stride: Size,
+  pub readonly object_size: Span,
+  pub readonly stride: Span,
   pub readonly order: Order,
   pub readonly capacity: Size,
 }
@@ -44,7 +50,7 @@ pub fn Layout.choose(object_size: ObjectSize, page_count: PageCount) -> Layout? 
 pub fn Layout.page_count(self) -> Size { 1 << @order }
 
 // How far an object is from the start of its slab, in bytes.
-pub fn Layout.offset(self, slot: Size) -> Size { slot * @stride }
+pub fn Layout.offset(self, slot: Size) -> Int { slot * @stride }
 
 // The objects of one slab are aligned, are inside it, and don't overlap.
 pub proof fn objects_are_apart(layout: Layout, slot: Size, later_slot: Size) {

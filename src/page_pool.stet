@@ -7,7 +7,7 @@
 import ./page_lists { ListId, Page, PageLists }
 
 // Pages and list heads are numbered together in a u32, so pages get half of its range.
-const max_order = 31
+pub const max_order = 31
 
 pub type PageCount = Int where 1 <= it <= 1 << max_order
 pub type Order = Int where 0 <= it <= max_order
