@@ -8,6 +8,7 @@ pub module
 import ./src/caches { Caches }
 import ./src/layout { Layout }
 import ./src/page_pool
+import ./src/slab_lists
 
 pub const page_size = layout.page_size
 pub const handle_size = caches.handle_size
@@ -16,7 +17,7 @@ pub type PageCount = page_pool.PageCount
 pub type ObjectSize = layout.ObjectSize
 pub type CacheId = caches.CacheId
 pub type Handle = caches.Handle
-pub type Occupancy = caches.Occupancy
+pub type Occupancy = slab_lists.Occupancy
 pub type Stats = caches.Stats
 pub type NotInUse = caches.NotInUse
 

@@ -8,8 +8,9 @@
 // free objects would spoil what their constructors built.
 
 import ./layout { Layout, max_capacity, page_size }
-import ./page_lists { ListId, Page, PageLists }
+import ./page_lists { Page, PageLists }
 import ./page_pool { PageCount, PagePool }
+import ./slab_lists { Occupancy, SlabLists }
 
 // Names one of an allocator's caches. They are numbered from 0, in the order they were added.
 pub type CacheId { pub readonly index: u32 }
@@ -53,21 +54,18 @@ NotInUse is Shown {
   fn text(self) -> Text { "the handle doesn't refer to an object that's in use" }
 }
 
-// How many of a slab's objects are in use: none, some or all.
-pub type Occupancy = empty | partial | full
-
 // A slab has a word for each of its slots. While the object is in use, that's its serial. While
 // it's free, it's the number of the next free slot with every bit flipped, which is above any
 // serial. The last free slot leads to the number after the slab's last slot.
 const max_serial = u64.max_value() - max_capacity - 1
 
 type Serial = u64 where it <= max_serial
+type Slot = u16 where it <= max_capacity
 
 // A page that starts no slab has one with no slots.
-type Slab { slots: List<u64> = [], cache: u32 = 0, first_free: u16 = 0, in_use: u16 = 0 }
+type Slab { slots: List<u64> = [], cache: u32 = 0, first_free: Slot = 0, in_use: u16 = 0 }
 
-// A cache has a list of slabs for each Occupancy.
-type Cache { layout: Layout, lists: [ListId; 3], slabs_made: Int = 0, slabs_released: Int = 0 }
+type Cache { layout: Layout, lists: SlabLists, slabs_made: Int = 0, slabs_released: Int = 0 }
 
 // What a cache holds now, and how many slabs have come and gone.
 pub data Stats {
@@ -86,7 +84,7 @@ pub type Caches {
   pub readonly live_count: Size,
   memory: List<u8>,
   caches: List<Cache>,
-  lists: PageLists,
+  links: PageLists,
 
   // For each page, the slab that starts there, if one does. A slab is known by its first page.
   slabs: List<Slab>,
@@ -107,20 +105,20 @@ pub fn Caches.new(page_count: PageCount) -> Caches {
     live_count: 0,
     memory: List.filled(page_count * page_size, u8(0)),
     caches: [],
-    lists: PageLists.new(page_count),
+    links: PageLists.new(page_count),
     slabs: List.filled_by(page_count, _ => Slab {}),
     last_serial: 0,
   }
 }
 
 pub fn Caches.add(edit self, layout: Layout) -> CacheId {
-  @caches.push(Cache { layout, lists: [@lists.add_list(), @lists.add_list(), @lists.add_list()] })
+  @caches.push(Cache { layout, lists: SlabLists.new(edit @links) })
   CacheId { index: u32(@caches.size - 1) }
 }
 
 // Takes a free object from a partial slab, or else from an empty one. Returns none if the cache has
 // neither.
-pub fn Caches.allocate(edit self, id: CacheId) -> Handle? {
+pub inline fn Caches.allocate(edit self, id: CacheId) -> Handle? {
   tested claim (result is not none) == (old self).has_room(id)
   tested claim if result is some(handle) { @is_live(handle) and not (old self).is_live(handle) }
   tested claim every other: Handle {
@@ -131,22 +129,23 @@ pub fn Caches.allocate(edit self, id: CacheId) -> Handle? {
   claim terminates
   claim never allocates
 
-  cache = @caches[id.index]
-  page = try (@lists.first(cache.list(:partial)) else @lists.first(cache.list(:empty)))
+  edit lists = @caches[id.index].lists
+  if not lists.has_room() { return none }
+  page = lists.current()
   edit slab = @slabs[page]
   slot = slab.first_free
-  before = slab.occupancy()
+
   @live_count += 1
   @last_serial += 1
   slab.first_free = u16(~replace(edit slab.slots[slot], @last_serial))
   slab.in_use += 1
-  if slab.occupancy() != before { @lists.move_to(cache.list(slab.occupancy()), page) }
+  lists.note_allocation(@links, slab.is_full())
 
   Handle { page, slot, serial: @last_serial }
 }
 
 // Returns an object to its slab, and leaves its bytes as they are.
-pub fn Caches.free(edit self, handle: Handle) fails NotInUse {
+pub inline fn Caches.free(edit self, handle: Handle) fails NotInUse {
   tested claim fails == not (old self).is_live(handle)
   tested claim if fails { identical(self, old self) } else { @has_expired(handle) }
   tested claim every other: Handle {
@@ -160,13 +159,15 @@ pub fn Caches.free(edit self, handle: Handle) fails NotInUse {
   if not @is_live(handle) { fail NotInUse {} }
   edit slab = @slabs[handle.page]
 
-  before = slab.occupancy()
+  was_full = slab.is_full()
   @live_count -= 1
   slab.slots[handle.slot] = ~u64(slab.first_free)
   slab.first_free = u16(handle.slot)
   slab.in_use -= 1
-  if slab.occupancy() != before {
-    @lists.move_to(@caches[slab.cache].list(slab.occupancy()), handle.page)
+  if slab.in_use == 0 {
+    @caches[slab.cache].lists.move_to_empty(edit @links, handle.page)
+  } else if was_full {
+    @caches[slab.cache].lists.move_to_partial(edit @links, handle.page)
   }
 }
 
@@ -189,7 +190,7 @@ pub fn Caches.make_slab(edit self, id: CacheId, construct: fn(edit [u8])) -> Boo
     cache: id.index,
   }
 
-  @lists.push_front(cache.list(:empty), page)
+  cache.lists.push_empty(edit @links, page)
   cache.slabs_made += 1
   true
 }
@@ -199,14 +200,13 @@ pub fn Caches.make_slab(edit self, id: CacheId, construct: fn(edit [u8])) -> Boo
 pub fn Caches.release_slab(edit self, id: CacheId, destroy: fn(edit [u8])) -> Bool {
   edit cache = @caches[id.index]
   layout = cache.layout
-  page = @lists.first(cache.list(:empty)) else return false
+  page = cache.lists.pop_empty(edit @links) else return false
 
   for slot in 0..layout.capacity {
     start = address_of(page, slot, layout)
     destroy(edit @memory[start..start + layout.object_size])
   }
 
-  @lists.remove(page)
   @slabs[page] = Slab {}
   @pages.give_back(page, layout.order)
   cache.slabs_released += 1
@@ -230,7 +230,7 @@ pub fn Caches.bytes(self, handle: Handle) -> edit [u8]? {
 
 // Returns the first page of each slab on one of a cache's lists.
 pub fn Caches.slabs_on(self, id: CacheId, occupancy: Occupancy) -> List<Page> {
-  @lists.pages(@caches[id.index].list(occupancy))
+  @caches[id.index].lists.pages(@links, occupancy)
 }
 
 // This walks the cache's lists, so that allocating and freeing have fewer counts to keep.
@@ -257,11 +257,7 @@ fn Caches.slab_of(self, handle: Handle) -> read Slab? {
   if serial == handle.serial and serial <= max_serial { slab } else { none }
 }
 
-fn Cache.list(self, occupancy: Occupancy) -> ListId { @lists[Int(occupancy)] }
-
-fn Slab.occupancy(self) -> Occupancy {
-  if @in_use == 0 { :empty } else if @in_use < @slots.size { :partial } else { :full }
-}
+fn Slab.is_full(self) -> Bool { @in_use == @slots.size }
 
 fn address_of(page: Page, slot: Size, layout: Layout) -> Int {
   Int(page) * page_size + layout.offset(slot)
@@ -275,10 +271,7 @@ pub spec fn Caches.has_expired(self, handle: Handle) -> Bool {
 }
 
 // Whether a cache has a slab on its partial list or its empty list.
-pub spec fn Caches.has_room(self, id: CacheId) -> Bool {
-  cache = @caches[id.index]
-  @lists.first(cache.list(:partial)) is not none or @lists.first(cache.list(:empty)) is not none
-}
+pub spec fn Caches.has_room(self, id: CacheId) -> Bool { @caches[id.index].lists.has_room() }
 
 spec fn serials_are_issued(slabs: [Slab], last_serial: u64) -> Bool {
   every slab in slabs {

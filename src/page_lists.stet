@@ -1,5 +1,5 @@
 // Doubly linked lists of page numbers, where a page is on at most one list at a time. Every
-// operation but `pages` takes constant time.
+// operation but `span` takes constant time.
 //
 // As in most kernels, each list is a ring through a head node that stands for no page, so linking
 // and unlinking have no special cases.
@@ -10,7 +10,10 @@ pub type Page = u32
 // The number of a list's head node.
 pub type ListId = distinct u32
 
-type Node { previous: u32, next: u32 }
+// A place in a list: one of its pages, or its head.
+pub type Position = u32
+
+type Node { previous: Position, next: Position }
 
 // There's a node for each page, followed by one for each list's head.
 pub type PageLists { nodes: List<Node> }
@@ -30,13 +33,18 @@ pub fn PageLists.first(self, list: ListId) -> Page? {
   if node == u32(list) { none } else { node }
 }
 
+pub fn PageLists.after(self, position: Position) -> Position { @nodes[position].next }
+
 // The page must not be on any list.
 pub fn PageLists.push_front(edit self, list: ListId, page: Page) {
-  head = u32(list)
-  next = @nodes[head].next
-  @nodes[page] = Node { previous: head, next }
-  @nodes[next].previous = page
-  @nodes[head].next = page
+  @insert_before(@after(u32(list)), page)
+}
+
+// The page must not be on any list.
+pub fn PageLists.insert_before(edit self, next: Position, page: Page) {
+  previous = replace(edit @nodes[next].previous, page)
+  @nodes[previous].next = page
+  @nodes[page] = Node { previous, next }
 }
 
 // Takes a page off the list that it's on. It must be on one.
@@ -46,18 +54,12 @@ pub fn PageLists.remove(edit self, page: Page) {
   @nodes[next].previous = previous
 }
 
-// Moves a page from the list that it's on to the front of another.
-pub fn PageLists.move_to(edit self, list: ListId, page: Page) {
-  @remove(page)
-  @push_front(list, page)
-}
-
-// Returns a list's pages, from front to back.
-pub fn PageLists.pages(self, list: ListId) -> List<Page> {
-  var pages = List<Page>(), node = @nodes[u32(list)].next
-  while node != u32(list) {
+// Returns the pages from one position up to, but not including, a later one in the same list.
+pub fn PageLists.span(self, start: Position, end: Position) -> List<Page> {
+  var pages = List<Page>(), node = start
+  while node != end {
     pages.push(node)
-    node = @nodes[node].next
+    node = @after(node)
   }
 
   pages

@@ -12,14 +12,16 @@ test "the rings agree with plain lists" (steps: List<Step>) {
 
     match step {
       :put(_, list) => {
-        if was_listed { lists.move_to(ids[list], page) } else { lists.push_front(ids[list], page) }
+        if was_listed { lists.remove(page) }
+        lists.push_front(ids[list], page)
         model[list].insert(0, page)
       }
       :remove(_) => if was_listed { lists.remove(page) }
     }
 
     for list, pages in model {
-      expect lists.pages(ids[list]) == pages
+      head = u32(ids[list])
+      expect lists.span(lists.after(head), head) == pages
       expect lists.first(ids[list]) == pages.first()
     }
   }
