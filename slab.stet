@@ -86,22 +86,13 @@ pub fn Allocator.add_cache(edit self, take kind: Kind<Kernel>) -> CacheId fails 
 // Hands out a constructed object. If that takes a new slab and there's no room for one, it releases
 // the other caches' empty slabs, and then calls the reclaim callbacks. So those may free any object
 // that `kernel` lets them find.
-pub fn Allocator.allocate(edit self, cache: CacheId, edit kernel: Kernel) -> Handle
+pub inline fn Allocator.allocate(edit self, cache: CacheId, edit kernel: Kernel) -> Handle
     fails OutOfMemory {
   tested claim if succeeds { @is_live(result) }
   tested claim if (old self).caches.has_room(cache) { succeeds }
 
-  if @find_object(cache, edit kernel) is some(handle) { return handle }
-
-  // A callback that allocates doesn't set off the callbacks again, since that might never end.
-  if not @is_reclaiming {
-    @is_reclaiming = true
-    found = @reclaim_object(cache, edit kernel)
-    @is_reclaiming = false
-    if found is some(handle) { return handle }
-  }
-
-  fail OutOfMemory { name: @owners[cache.index].kind.name }
+  if not @caches.has_room(cache) { @make_room(cache, edit kernel) }
+  @caches.allocate(cache)
 }
 
 // Returns an object to its cache. Put it back in its constructed state first, because its next user
@@ -146,21 +137,35 @@ pub fn Allocator.slabs(self, cache: CacheId, list: Occupancy) -> List<Int> {
   @caches.slabs_on(cache, list).map(Int)
 }
 
-// Takes a free object, or else makes a slab, releasing no more empty slabs than that needs.
-fn Allocator.find_object(edit self, cache: CacheId, edit kernel: Kernel) -> Handle? {
-  if @caches.allocate(cache) is some(handle) { return handle }
+// Gets a cache a free object, by whatever it takes. This is kept apart from `allocate`, which is
+// compiled into each of its callers.
+fn Allocator.make_room(edit self, cache: CacheId, edit kernel: Kernel) fails OutOfMemory {
+  if @grow(cache, edit kernel) { return }
 
-  while not @make_slab(cache, edit kernel) {
-    if not @release_a_slab(edit kernel) { return none }
+  // A callback that allocates doesn't set off the callbacks again, since that might never end.
+  if not @is_reclaiming {
+    @is_reclaiming = true
+    has_room = @reclaim(cache, edit kernel)
+    @is_reclaiming = false
+    if has_room { return }
   }
 
-  @caches.allocate(cache) else panic("a new slab has a free object")
+  fail OutOfMemory { name: @owners[cache.index].kind.name }
+}
+
+// Makes a slab, releasing no more empty slabs than that needs. Returns false if there's no room.
+fn Allocator.grow(edit self, cache: CacheId, edit kernel: Kernel) -> Bool {
+  while not @make_slab(cache, edit kernel) {
+    if not @release_a_slab(edit kernel) { return false }
+  }
+
+  true
 }
 
 // Calls the reclaim callbacks in turn until the cache can supply an object. Its own goes first,
 // since one freed object is enough there, while another cache has to empty a whole slab. It gives
 // up after a round that leaves no fewer objects in use.
-fn Allocator.reclaim_object(edit self, cache: CacheId, edit kernel: Kernel) -> Handle? {
+fn Allocator.reclaim(edit self, cache: CacheId, edit kernel: Kernel) -> Bool {
   loop {
     live_before = @caches.live_count
     owner_count = @owners.size
@@ -169,10 +174,10 @@ fn Allocator.reclaim_object(edit self, cache: CacheId, edit kernel: Kernel) -> H
       reclaim(edit kernel, edit self)
 
       // The callback may have moved or released any slab, so the search starts afresh.
-      if @find_object(cache, edit kernel) is some(handle) { return handle }
+      if @caches.has_room(cache) or @grow(cache, edit kernel) { return true }
     }
 
-    if @caches.live_count >= live_before { return none }
+    if @caches.live_count >= live_before { return false }
   }
 }
 

@@ -116,11 +116,13 @@ pub fn Caches.add(edit self, layout: Layout) -> CacheId {
   CacheId { index: u32(@caches.size - 1) }
 }
 
-// Takes a free object from a partial slab, or else from an empty one. Returns none if the cache has
-// neither.
-pub inline fn Caches.allocate(edit self, id: CacheId) -> Handle? {
-  tested claim (result is not none) == (old self).has_room(id)
-  tested claim if result is some(handle) { @is_live(handle) and not (old self).is_live(handle) }
+// Whether a cache has a slab on its partial list or its empty list.
+pub fn Caches.has_room(self, id: CacheId) -> Bool { @caches[id.index].lists.has_room() }
+
+// Takes a free object from a partial slab, or else from an empty one.
+pub inline fn Caches.allocate(edit self, id: CacheId) -> Handle {
+  require @has_room(id)
+  tested claim @is_live(result) and not (old self).is_live(result)
   tested claim every other: Handle {
     result == other or @is_live(other) == (old self).is_live(other)
   }
@@ -130,7 +132,6 @@ pub inline fn Caches.allocate(edit self, id: CacheId) -> Handle? {
   claim never allocates
 
   edit lists = @caches[id.index].lists
-  if not lists.has_room() { return none }
   page = lists.current()
   edit slab = @slabs[page]
   slot = slab.first_free
@@ -269,9 +270,6 @@ fn address_of(page: Page, slot: Size, layout: Layout) -> Int {
 pub spec fn Caches.has_expired(self, handle: Handle) -> Bool {
   handle.serial <= @last_serial and not @is_live(handle)
 }
-
-// Whether a cache has a slab on its partial list or its empty list.
-pub spec fn Caches.has_room(self, id: CacheId) -> Bool { @caches[id.index].lists.has_room() }
 
 spec fn serials_are_issued(slabs: [Slab], last_serial: u64) -> Bool {
   every slab in slabs {
