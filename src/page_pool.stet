@@ -20,32 +20,41 @@ pub type PagePool {
   // For each order, the list of free blocks. A block is known by its first page.
   free_blocks: List<ListId>,
 
-  // For each page, the order of the free block that starts there, if one does.
-  free_orders: List<Order?>,
+  // Bit n is set if there's a free block of order n.
+  available_orders: u32 = 0,
+
+  // For each page, one more than the order of the free block that starts there, or 0 if none does.
+  free_marks: List<u8>,
 }
 
 pub fn PagePool.new(page_count: PageCount) -> PagePool {
   var lists = PageLists.new(page_count)
   free_blocks = List.filled_by(max_order + 1, _ => lists.add_list())
-  free_orders = List<Order?>.filled(page_count, none)
-  var pool = PagePool { page_count, free_count: 0, lists, free_blocks, free_orders }
-  for page in 0..page_count { pool.give_back(u32(page), 0) }
+  free_marks = List.filled(page_count, u8(0))
+  var pool = PagePool { page_count, free_count: 0, lists, free_blocks, free_marks }
+
+  // There's a block for each bit of the page count, with the largest first.
+  while pool.free_count < page_count {
+    pool.give_back(u32(pool.free_count), u32(page_count - pool.free_count).bit_width() - 1)
+  }
+
   pool
 }
 
+// Whether there's a free block of this order, or a larger one to split.
+pub fn PagePool.has_block(self, order: Order) -> Bool { @available_orders >> order != 0 }
+
 // Takes a block out of the smallest free one that's large enough, and returns its first page.
 pub fn PagePool.take_block(edit self, order: Order) -> Page? {
-  for found in order..=max_order {
-    page = @lists.first(@free_blocks[found]) else continue
-    @unlist(page)
+  if not @has_block(order) { return none }
+  found = order + (@available_orders >> order).trailing_zeros()
+  page = @lists.first(@free_blocks[found]) else panic("an available order has a block")
+  @unlist(page, found)
 
-    // Each split keeps the lower half, and leaves the upper half free.
-    for half in reverse order..found { @list(page + u32(1 << half), half) }
-    @free_count -= 1 << order
-    return page
-  }
-
-  none
+  // Each split keeps the lower half, and leaves the upper half free.
+  for half in reverse order..found { @list(page + u32(1 << half), half) }
+  @free_count -= 1 << order
+  page
 }
 
 // Frees a block that `take_block` returned for this order.
@@ -53,8 +62,8 @@ pub fn PagePool.give_back(edit self, first_page: Page, order: Order) {
   var page = first_page, joined = order
   loop {
     buddy = page ^ u32(1 << joined)
-    if buddy >= @page_count or @free_orders[buddy] != joined { break }
-    @unlist(buddy)
+    if buddy >= @page_count or @free_marks[buddy] != joined + 1 { break }
+    @unlist(buddy, joined)
     page = min(page, buddy)
     joined += 1
   }
@@ -65,10 +74,12 @@ pub fn PagePool.give_back(edit self, first_page: Page, order: Order) {
 
 fn PagePool.list(edit self, page: Page, order: Order) {
   @lists.push_front(@free_blocks[order], page)
-  @free_orders[page] = order
+  @free_marks[page] = u8(order + 1)
+  @available_orders |= u32(1 << order)
 }
 
-fn PagePool.unlist(edit self, page: Page) {
+fn PagePool.unlist(edit self, page: Page, order: Order) {
   @lists.remove(page)
-  @free_orders[page] = none
+  @free_marks[page] = 0
+  if @lists.first(@free_blocks[order]) is none { @available_orders &= ~u32(1 << order) }
 }
