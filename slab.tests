@@ -168,6 +168,25 @@ test "a page that changes caches keeps neither its bytes nor its handles" {
   expect allocator.is_live(pipe)
 }
 
+fn check_zeroed_and_spoil(edit _kernel: Kernel, edit object: [u8]) {
+  expect object == List.filled(object.size, u8(0))
+  object.fill(0xff)
+}
+
+type UpToFourPages = Int where 1 <= it <= 4 * page_size
+
+test "a constructor gets zeros, whatever was in its pages" (kinds: List<(UpToFourPages, Bool)>) {
+  var allocator = Allocator<Kernel>.new(32), kernel = Kernel {}
+  for (size, is_kept) in kinds {
+    cache = allocator.add_cache(Kind { name: "any", size, construct: check_zeroed_and_spoil })
+    handle = allocator.allocate(cache, edit kernel) catch _ { continue }
+    if not is_kept {
+      allocator.free(handle)
+      allocator.release_empty_slabs(edit kernel)
+    }
+  }
+}
+
 test "a cache's statistics count its own slabs and objects" {
   var allocator = Allocator<Kernel>.new(32), kernel = Kernel {}
   timers = allocator.add_cache(numbered("timer", 64))

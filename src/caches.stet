@@ -83,10 +83,14 @@ pub type Caches {
   pub readonly pages: PagePool,
   pub readonly live_count: Size,
   memory: List<u8>,
+
+  // For each page, whether it has had objects in it. The others are still all zeros.
+  is_dirty: List<Bool>,
   caches: List<Cache>,
   links: PageLists,
 
-  // For each page, the slab that starts there, if one does. A slab is known by its first page.
+  // For each page, the slab that starts there, if one does. A slab is known by its first page. The
+  // list only reaches as far as slabs have, so a large pool costs little until it's used.
   slabs: List<Slab>,
   last_serial: Serial,
 }
@@ -100,13 +104,16 @@ pub type Caches {
   }
 
 pub fn Caches.new(page_count: PageCount) -> Caches {
+  var slabs = List<Slab>()
+  slabs.reserve_exact(page_count)
   Caches {
     pages: PagePool.new(page_count),
     live_count: 0,
     memory: List.filled(page_count * page_size, u8(0)),
+    is_dirty: List.filled(page_count, false),
     caches: [],
     links: PageLists.new(page_count),
-    slabs: List.filled_by(page_count, _ => Slab {}),
+    slabs,
     last_serial: 0,
   }
 }
@@ -179,13 +186,19 @@ pub fn Caches.make_slab(edit self, id: CacheId, construct: fn(edit [u8])) -> Boo
   layout = cache.layout
   page = @pages.take_block(layout.order) else return false
 
+  // Pages that are clean aren't touched, since the machine may not have had to supply them yet.
+  slab_start = address_of(page, 0, layout)
+  slab_end = address_of(page, layout.capacity, layout)
+  edit is_dirty = @is_dirty[Int(page)..slab_end.ceil_div(page_size)]
+  if is_dirty.has(true) { @memory[slab_start..slab_end].fill(0) }
+  is_dirty.fill(true)
+
   for slot in 0..layout.capacity {
     start = address_of(page, slot, layout)
-    edit object = @memory[start..start + layout.object_size]
-    object.fill(0)
-    construct(edit object)
+    construct(edit @memory[start..start + layout.object_size])
   }
 
+  @slabs.grow_to(Int(page) + 1, Slab {})
   @slabs[page] = Slab {
     slots: List.filled_by(layout.capacity, slot => ~u64(slot + 1)),
     cache: id.index,
