@@ -7,7 +7,7 @@
 // The bookkeeping is kept outside the pool. The usual trick of threading the free list through the
 // free objects would spoil what their constructors built.
 
-import ./layout { Layout, max_capacity, page_size }
+import ./layout { Layout, Span, max_capacity, page_size, stride_for }
 import ./page_lists { Page, PageLists }
 import ./page_pool { PageCount, PagePool }
 import ./slab_lists { Occupancy, SlabLists }
@@ -62,8 +62,15 @@ const max_serial = u64.max_value() - max_capacity - 1
 type Serial = u64 where it <= max_serial
 type Slot = u16 where it <= max_capacity
 
-// A page that starts no slab has one with no slots.
-type Slab { slots: List<u64> = [], cache: u32 = 0, first_free: Slot = 0, in_use: u16 = 0 }
+// A page that starts no slab has one with no slots. The size is the same as in the cache's layout,
+// and is repeated so that finding an object doesn't have to wait for that.
+type Slab {
+  slots: List<u64> = [],
+  object_size: Span = 0,
+  cache: u32 = 0,
+  first_free: Slot = 0,
+  in_use: u16 = 0,
+}
 
 type Cache { layout: Layout, lists: SlabLists, slabs_made: Int = 0, slabs_released: Int = 0 }
 
@@ -87,11 +94,9 @@ pub type Caches {
   // For each page, whether it has had objects in it. The others are still all zeros.
   is_dirty: List<Bool>,
   caches: List<Cache>,
-  links: PageLists,
 
-  // For each page, the slab that starts there, if one does. A slab is known by its first page. The
-  // list only reaches as far as slabs have, so a large pool costs little until it's used.
-  slabs: List<Slab>,
+  // For each page, the slab that starts there, if one does. A slab is known by its first page.
+  slabs: PageLists<Slab>,
   last_serial: Serial,
 }
   claim serials_are_issued(@slabs, @last_serial)
@@ -104,22 +109,19 @@ pub type Caches {
   }
 
 pub fn Caches.new(page_count: PageCount) -> Caches {
-  var slabs = List<Slab>()
-  slabs.reserve_exact(page_count)
   Caches {
     pages: PagePool.new(page_count),
     live_count: 0,
     memory: List.filled(page_count * page_size, u8(0)),
     is_dirty: List.filled(page_count, false),
     caches: [],
-    links: PageLists.new(page_count),
-    slabs,
+    slabs: PageLists.new(page_count, Slab {}),
     last_serial: 0,
   }
 }
 
 pub fn Caches.add(edit self, layout: Layout) -> CacheId {
-  @caches.push(Cache { layout, lists: SlabLists.new(edit @links) })
+  @caches.push(Cache { layout, lists: SlabLists.new(edit @slabs, Slab {}) })
   CacheId { index: u32(@caches.size - 1) }
 }
 
@@ -140,14 +142,15 @@ pub inline fn Caches.allocate(edit self, id: CacheId) -> Handle {
 
   edit lists = @caches[id.index].lists
   page = lists.current()
-  edit slab = @slabs[page]
+  edit slab = @slabs.record(page)
   slot = slab.first_free
 
   @live_count += 1
   @last_serial += 1
   slab.first_free = u16(~replace(edit slab.slots[slot], @last_serial))
   slab.in_use += 1
-  lists.note_allocation(@links, slab.is_full())
+  is_full = slab.is_full()
+  lists.note_allocation(@slabs, is_full)
 
   Handle { page, slot, serial: @last_serial }
 }
@@ -165,7 +168,7 @@ pub inline fn Caches.free(edit self, handle: Handle) fails NotInUse {
   claim never allocates
 
   if not @is_live(handle) { fail NotInUse {} }
-  edit slab = @slabs[handle.page]
+  edit slab = @slabs.record(handle.page)
 
   was_full = slab.is_full()
   @live_count -= 1
@@ -173,9 +176,9 @@ pub inline fn Caches.free(edit self, handle: Handle) fails NotInUse {
   slab.first_free = u16(handle.slot)
   slab.in_use -= 1
   if slab.in_use == 0 {
-    @caches[slab.cache].lists.move_to_empty(edit @links, handle.page)
+    @caches[slab.cache].lists.move_to_empty(edit @slabs, handle.page)
   } else if was_full {
-    @caches[slab.cache].lists.move_to_partial(edit @links, handle.page)
+    @caches[slab.cache].lists.move_to_partial(edit @slabs, handle.page)
   }
 }
 
@@ -198,13 +201,13 @@ pub fn Caches.make_slab(edit self, id: CacheId, construct: fn(edit [u8])) -> Boo
     construct(edit @memory[start..start + layout.object_size])
   }
 
-  @slabs.grow_to(Int(page) + 1, Slab {})
-  @slabs[page] = Slab {
+  @slabs.record(page) = Slab {
     slots: List.filled_by(layout.capacity, slot => ~u64(slot + 1)),
+    object_size: layout.object_size,
     cache: id.index,
   }
 
-  cache.lists.push_empty(edit @links, page)
+  cache.lists.push_empty(edit @slabs, page)
   cache.slabs_made += 1
   true
 }
@@ -214,14 +217,14 @@ pub fn Caches.make_slab(edit self, id: CacheId, construct: fn(edit [u8])) -> Boo
 pub fn Caches.release_slab(edit self, id: CacheId, destroy: fn(edit [u8])) -> Bool {
   edit cache = @caches[id.index]
   layout = cache.layout
-  page = cache.lists.pop_empty(edit @links) else return false
+  page = cache.lists.pop_empty(edit @slabs) else return false
 
   for slot in 0..layout.capacity {
     start = address_of(page, slot, layout)
     destroy(edit @memory[start..start + layout.object_size])
   }
 
-  @slabs[page] = Slab {}
+  @slabs.record(page) = Slab {}
   @pages.give_back(page, layout.order)
   cache.slabs_released += 1
   true
@@ -232,19 +235,18 @@ pub fn Caches.is_live(self, handle: Handle) -> Bool { @slab_of(handle) is not no
 // Returns where a live object starts, in bytes from the start of the pool.
 pub fn Caches.address(self, handle: Handle) -> Size? {
   slab = try @slab_of(handle)
-  address_of(handle.page, handle.slot, @caches[slab.cache].layout)
+  slab.address(handle.page, handle.slot)
 }
 
 pub fn Caches.bytes(self, handle: Handle) -> edit [u8]? {
   slab = try @slab_of(handle)
-  layout = @caches[slab.cache].layout
-  start = address_of(handle.page, u16(handle.slot), layout)
-  @memory[start..start + layout.object_size]
+  start = slab.address(handle.page, handle.slot)
+  @memory[start..start + slab.object_size]
 }
 
 // Returns the first page of each slab on one of a cache's lists.
 pub fn Caches.slabs_on(self, id: CacheId, occupancy: Occupancy) -> List<Page> {
-  @caches[id.index].lists.pages(@links, occupancy)
+  @caches[id.index].lists.pages(@slabs, occupancy)
 }
 
 // This walks the cache's lists, so that allocating and freeing have fewer counts to keep.
@@ -255,7 +257,7 @@ pub fn Caches.stats(self, id: CacheId) -> Stats {
   Stats {
     pages_per_slab: cache.layout.page_count(),
     objects_per_slab: cache.layout.capacity,
-    objects_in_use: (full + partial).sum(page => Int(@slabs[page].in_use)),
+    objects_in_use: (full + partial).sum(page => Int(@slabs.record(page).in_use)),
     full_slabs: full.size,
     partial_slabs: partial.size,
     empty_slabs: @slabs_on(id, :empty).size,
@@ -266,12 +268,17 @@ pub fn Caches.stats(self, id: CacheId) -> Stats {
 
 // Returns the slab that has a handle's object, if that object is still in use.
 fn Caches.slab_of(self, handle: Handle) -> read Slab? {
-  slab = try @slabs.get(handle.page)
+  if not @slabs.has(handle.page) { return none }
+  slab = @slabs.record(handle.page)
   serial = try slab.slots.get(handle.slot)
   if serial == handle.serial and serial <= max_serial { slab } else { none }
 }
 
 fn Slab.is_full(self) -> Bool { @in_use == @slots.size }
+
+fn Slab.address(self, page: Page, slot: u32) -> Int {
+  Int(page) * page_size + Int(slot) * stride_for(@object_size)
+}
 
 fn address_of(page: Page, slot: Size, layout: Layout) -> Int {
   Int(page) * page_size + layout.offset(slot)
@@ -284,8 +291,10 @@ pub spec fn Caches.has_expired(self, handle: Handle) -> Bool {
   handle.serial <= @last_serial and not @is_live(handle)
 }
 
-spec fn serials_are_issued(slabs: [Slab], last_serial: u64) -> Bool {
-  every slab in slabs {
-    every word in slab.slots { word <= last_serial or word > max_serial }
+spec fn serials_are_issued(slabs: PageLists<Slab>, last_serial: u64) -> Bool {
+  every page: Page {
+    if slabs.has(page) {
+      every word in slabs.record(page).slots { word <= last_serial or word > max_serial }
+    }
   }
 }

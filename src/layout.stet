@@ -13,7 +13,7 @@ pub const max_capacity = page_size / alignment
 pub type ObjectSize = Int where it >= 1
 
 // No slab is larger than the largest pool. With that range, finding an object can't overflow.
-type Span = Int where 0 <= it <= page_size << max_order
+pub type Span = Int where 0 <= it <= page_size << max_order
 
 // A slab is one block of pages with `capacity` objects in it, `stride` bytes apart. It holds
 // nothing else, since the bookkeeping is kept outside the pool.
@@ -34,7 +34,7 @@ pub fn Layout.choose(object_size: ObjectSize, page_count: PageCount) -> Layout? 
 
   pool_size = page_count * page_size
   if object_size > pool_size { return none }
-  stride = object_size.round_up(alignment)
+  stride = stride_for(object_size)
 
   var order = 0
   while block_size(order) < stride { order += 1 }
@@ -46,6 +46,9 @@ pub fn Layout.choose(object_size: ObjectSize, page_count: PageCount) -> Layout? 
 
   Layout { object_size, stride, order, capacity: block_size(order) / stride }
 }
+
+// How far apart objects of this size are.
+pub fn stride_for(object_size: Span) -> Int { (object_size + alignment - 1) & ~(alignment - 1) }
 
 pub fn Layout.page_count(self) -> Size { 1 << @order }
 

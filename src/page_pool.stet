@@ -15,23 +15,21 @@ pub type Order = Int where 0 <= it <= max_order
 pub type PagePool {
   pub readonly page_count: PageCount,
   pub readonly free_count: Size,
-  lists: PageLists,
+
+  // A page's record is the order of the free block that starts there, if one does.
+  lists: PageLists<u8?>,
 
   // For each order, the list of free blocks. A block is known by its first page.
   free_blocks: List<ListId>,
 
   // Bit n is set if there's a free block of order n.
   available_orders: u32 = 0,
-
-  // For each page, one more than the order of the free block that starts there, or 0 if none does.
-  free_marks: List<u8>,
 }
 
 pub fn PagePool.new(page_count: PageCount) -> PagePool {
-  var lists = PageLists.new(page_count)
-  free_blocks = List.filled_by(max_order + 1, _ => lists.add_list())
-  free_marks = List.filled(page_count, u8(0))
-  var pool = PagePool { page_count, free_count: 0, lists, free_blocks, free_marks }
+  var lists = PageLists<u8?>.new(page_count, none)
+  free_blocks = List.filled_by(max_order + 1, _ => lists.add_list(none))
+  var pool = PagePool { page_count, free_count: 0, lists, free_blocks }
 
   // There's a block for each bit of the page count, with the largest first.
   while pool.free_count < page_count {
@@ -62,7 +60,7 @@ pub fn PagePool.give_back(edit self, first_page: Page, order: Order) {
   var page = first_page, joined = order
   loop {
     buddy = page ^ u32(1 << joined)
-    if buddy >= @page_count or @free_marks[buddy] != joined + 1 { break }
+    if buddy >= @page_count or @lists.record(buddy) != u8(joined) { break }
     @unlist(buddy, joined)
     page = min(page, buddy)
     joined += 1
@@ -74,12 +72,12 @@ pub fn PagePool.give_back(edit self, first_page: Page, order: Order) {
 
 fn PagePool.list(edit self, page: Page, order: Order) {
   @lists.push_front(@free_blocks[order], page)
-  @free_marks[page] = u8(order + 1)
+  @lists.record(page) = u8(order)
   @available_orders |= u32(1 << order)
 }
 
 fn PagePool.unlist(edit self, page: Page, order: Order) {
   @lists.remove(page)
-  @free_marks[page] = 0
+  @lists.record(page) = none
   if @lists.first(@free_blocks[order]) is none { @available_orders &= ~u32(1 << order) }
 }

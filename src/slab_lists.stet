@@ -15,8 +15,8 @@ pub type Occupancy = empty | partial | full
 // A boundary with no slab after it is at the head.
 pub type SlabLists { head: Position, first_with_room: Position, first_empty: Position }
 
-pub fn SlabLists.new(edit links: PageLists) -> SlabLists {
-  head = u32(links.add_list())
+pub fn SlabLists.new<Slab>(edit slabs: PageLists<Slab>, take blank: Slab) -> SlabLists {
+  head = u32(slabs.add_list(blank))
   SlabLists { head, first_with_room: head, first_empty: head }
 }
 
@@ -29,9 +29,13 @@ pub fn SlabLists.has_empty(self) -> Bool { @first_empty != @head }
 pub fn SlabLists.current(self) -> Page { @first_with_room }
 
 // Call this once an object has been taken from the current slab.
-pub inline fn SlabLists.note_allocation(edit self, links: PageLists, is_full_now: Bool) {
+pub inline fn SlabLists.note_allocation<Slab>(
+  edit self,
+  slabs: PageLists<Slab>,
+  is_full_now: Bool,
+) {
   page = @first_with_room
-  next = links.after(page)
+  next = slabs.after(page)
 
   // These compile without branches, which the processor would often guess wrong.
   @first_empty = if @first_empty == page { next } else { @first_empty }
@@ -39,45 +43,45 @@ pub inline fn SlabLists.note_allocation(edit self, links: PageLists, is_full_now
 }
 
 // Moves a slab from the full list to the front of the partial list.
-pub inline fn SlabLists.move_to_partial(edit self, edit links: PageLists, page: Page) {
-  links.remove(page)
-  links.insert_before(@first_with_room, page)
+pub inline fn SlabLists.move_to_partial<Slab>(edit self, edit slabs: PageLists<Slab>, page: Page) {
+  slabs.remove(page)
+  slabs.insert_before(@first_with_room, page)
   @first_with_room = page
 }
 
 // Moves a slab from the full list or the partial list to the front of the empty list.
-pub fn SlabLists.move_to_empty(edit self, edit links: PageLists, page: Page) {
-  @remove(edit links, page)
-  @push_empty(edit links, page)
+pub fn SlabLists.move_to_empty<Slab>(edit self, edit slabs: PageLists<Slab>, page: Page) {
+  @remove(edit slabs, page)
+  @push_empty(edit slabs, page)
 }
 
 // Puts a slab that's on no list at the front of the empty list.
-pub fn SlabLists.push_empty(edit self, edit links: PageLists, page: Page) {
-  links.insert_before(@first_empty, page)
+pub fn SlabLists.push_empty<Slab>(edit self, edit slabs: PageLists<Slab>, page: Page) {
+  slabs.insert_before(@first_empty, page)
   if @first_with_room == @first_empty { @first_with_room = page }
   @first_empty = page
 }
 
 // Takes the slab at the front of the empty list off it.
-pub fn SlabLists.pop_empty(edit self, edit links: PageLists) -> Page? {
+pub fn SlabLists.pop_empty<Slab>(edit self, edit slabs: PageLists<Slab>) -> Page? {
   if not @has_empty() { return none }
   page = @first_empty
-  @remove(edit links, page)
+  @remove(edit slabs, page)
   page
 }
 
 // Returns one list's slabs, from front to back.
-pub fn SlabLists.pages(self, links: PageLists, list: Occupancy) -> List<Page> {
+pub fn SlabLists.pages<Slab>(self, slabs: PageLists<Slab>, list: Occupancy) -> List<Page> {
   match list {
-    :full => links.span(links.after(@head), @first_with_room).reversed()
-    :partial => links.span(@first_with_room, @first_empty)
-    :empty => links.span(@first_empty, @head)
+    :full => slabs.span(slabs.after(@head), @first_with_room).reversed()
+    :partial => slabs.span(@first_with_room, @first_empty)
+    :empty => slabs.span(@first_empty, @head)
   }
 }
 
-fn SlabLists.remove(edit self, edit links: PageLists, page: Page) {
-  next = links.after(page)
+fn SlabLists.remove<Slab>(edit self, edit slabs: PageLists<Slab>, page: Page) {
+  next = slabs.after(page)
   if @first_with_room == page { @first_with_room = next }
   if @first_empty == page { @first_empty = next }
-  links.remove(page)
+  slabs.remove(page)
 }
