@@ -140,7 +140,7 @@ pub fn Allocator.slabs(self, cache: CacheId, list: Occupancy) -> List<Int> {
 // Gets a cache a free object, by whatever it takes. This is kept apart from `allocate`, which is
 // compiled into each of its callers.
 fn Allocator.make_room(edit self, cache: CacheId, edit kernel: Kernel) fails OutOfMemory {
-  if @grow(cache, edit kernel) { return }
+  if @caches.may_grow(cache) and @grow(cache, edit kernel) { return }
 
   // A callback that allocates doesn't set off the callbacks again, since that might never end.
   if not @is_reclaiming {
@@ -169,12 +169,13 @@ fn Allocator.reclaim(edit self, cache: CacheId, edit kernel: Kernel) -> Bool {
   loop {
     live_before = @caches.live_count
     owner_count = @owners.size
-    for turn in 0..owner_count {
-      reclaim = @owners[(Int(cache.index) + turn) % owner_count].kind.reclaim
+    for turn in Int(cache.index)..Int(cache.index) + owner_count {
+      reclaim = @owners[if turn < owner_count { turn } else { turn - owner_count }].kind.reclaim
       reclaim(edit kernel, edit self)
 
       // The callback may have moved or released any slab, so the search starts afresh.
-      if @caches.has_room(cache) or @grow(cache, edit kernel) { return true }
+      if @caches.has_room(cache) { return true }
+      if @caches.may_grow(cache) and @grow(cache, edit kernel) { return true }
     }
 
     if @caches.live_count >= live_before { return false }

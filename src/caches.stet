@@ -128,6 +128,12 @@ pub fn Caches.add(edit self, layout: Layout) -> CacheId {
 // Whether a cache has a slab on its partial list or its empty list.
 pub fn Caches.has_room(self, id: CacheId) -> Bool { @caches[id.index].lists.has_room() }
 
+// Whether there's a free block for one of the cache's slabs, or any empty slab to release. In a
+// full pool there seldom is, and this is much cheaper than trying.
+pub fn Caches.may_grow(self, id: CacheId) -> Bool {
+  @pages.has_block(@caches[id.index].layout.order) or @caches.any(cache => cache.lists.has_empty())
+}
+
 // Takes a free object from a partial slab, or else from an empty one.
 pub inline fn Caches.allocate(edit self, id: CacheId) -> Handle {
   require @has_room(id)
