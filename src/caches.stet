@@ -7,7 +7,7 @@
 // The bookkeeping is kept outside the pool. The usual trick of threading the free list through the
 // free objects would spoil what their constructors built.
 
-import ./layout { Layout, Span, max_capacity, page_size, stride_for }
+import ./layout { Layout, Span, page_size, stride_for }
 import ./page_lists { Page, PageLists }
 import ./page_pool { PageCount, PagePool }
 import ./slab_lists { Occupancy, SlabLists }
@@ -57,19 +57,18 @@ NotInUse is Shown {
 // A slab has a word for each of its slots. While the object is in use, that's its serial. While
 // it's free, it's the number of the next free slot with every bit flipped, which is above any
 // serial. The last free slot leads to the number after the slab's last slot.
-const max_serial = u64.max_value() - max_capacity - 1
+const max_serial = ~u64(u16.max_value()) - 1
 
 type Serial = u64 where it <= max_serial
-type Slot = u16 where it <= max_capacity
 
 // A page that starts no slab has one with no slots. The size is the same as in the cache's layout,
 // and is repeated so that finding an object doesn't have to wait for that.
 type Slab {
   slots: List<u64> = [],
   object_size: Span = 0,
+  in_use: Int = 0,
   cache: u32 = 0,
-  first_free: Slot = 0,
-  in_use: u16 = 0,
+  first_free: u16 = 0,
 }
 
 type Cache { layout: Layout, lists: SlabLists, slabs_made: Int = 0, slabs_released: Int = 0 }
@@ -86,9 +85,12 @@ pub data Stats {
   slabs_released: Int,
 }
 
+// A pool of up to this many bytes tends to stay in the processor's cache.
+const prefetch_above = 2 << 20
+
 pub type Caches {
   pub readonly pages: PagePool,
-  pub readonly live_count: Size,
+  pub readonly live_count: Int,
   memory: List<u8>,
 
   // For each page, whether it has had objects in it. The others are still all zeros.
@@ -157,6 +159,14 @@ pub inline fn Caches.allocate(edit self, id: CacheId) -> Handle {
   slab.in_use += 1
   is_full = slab.is_full()
   lists.note_allocation(@slabs, is_full)
+
+  // The cache's next object may not have been used for a long time, so start to fetch it now. If
+  // there's none, this looks at the head of the lists, and the hints do nothing useful.
+  if @memory.size > prefetch_above {
+    next = @slabs.record(lists.current())
+    next.slots.prefetch(next.first_free)
+    @memory.prefetch(next.address(lists.current(), next.first_free))
+  }
 
   Handle { page, slot, serial: @last_serial }
 }
@@ -263,7 +273,7 @@ pub fn Caches.stats(self, id: CacheId) -> Stats {
   Stats {
     pages_per_slab: cache.layout.page_count(),
     objects_per_slab: cache.layout.capacity,
-    objects_in_use: (full + partial).sum(page => Int(@slabs.record(page).in_use)),
+    objects_in_use: (full + partial).sum(page => @slabs.record(page).in_use),
     full_slabs: full.size,
     partial_slabs: partial.size,
     empty_slabs: @slabs_on(id, :empty).size,

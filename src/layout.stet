@@ -7,9 +7,6 @@ pub const page_size = 4096
 // Every object starts at a multiple of this, which suits any field up to a u64.
 pub const alignment = 8
 
-// A slab only grows past one page for objects so large that few fit.
-pub const max_capacity = page_size / alignment
-
 pub type ObjectSize = Int where it >= 1
 
 // No slab is larger than the largest pool. With that range, finding an object can't overflow.

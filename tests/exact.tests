@@ -284,6 +284,12 @@ test "tasks, timers and pipes get the plain answers" {
   expect story.has(:refused) and story.any(event => event is :destroyed(_))
 }
 
+// It's large enough that each allocation prefetches the next one's object.
+test "a large pool gets the plain answers" {
+  story = compare(600, [256, 24, 4112, 70_000], busy_steps(3, 8, 1000))
+  expect story.has(:refused) and story.any(event => event is :destroyed(_))
+}
+
 test "slabs of the smallest objects get the plain answers as they fill and empty" {
   story = compare(3, [1, 9], busy_steps(2, 8, 3000))
   expect story.has(:refused) and story.has(:allocated(3 * page_size - 8))
