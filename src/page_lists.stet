@@ -25,9 +25,9 @@ pub type PageLists<Record> { nodes: List<Node<Record>> }
 const usual_list_count = 32
 
 pub fn PageLists.new<Record: Copy + Owned>(page_count: Size, blank: Record) -> PageLists<Record> {
-  var nodes = List<Node<Record>>()
-  nodes.reserve_exact(page_count + usual_list_count)
-  nodes.grow_by(page_count, Node { previous: 0, next: 0, record: blank })
+  node = Node { previous: 0, next: 0, record: blank }
+  var nodes = List.filled(page_count + usual_list_count, node)
+  nodes.truncate(page_count)
   PageLists { nodes }
 }
 
