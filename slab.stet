@@ -88,8 +88,8 @@ pub fn Allocator.add_cache(edit self, take kind: Kind<Kernel>) -> CacheId fails 
 // that `kernel` lets them find.
 pub inline fn Allocator.allocate(edit self, cache: CacheId, edit kernel: Kernel) -> Handle
     fails OutOfMemory {
-  tested claim if succeeds { @is_live(result) }
-  tested claim if (old self).caches.has_room(cache) { succeeds }
+  claim if succeeds { @is_live(result) }
+  claim if (old self).caches.has_room(cache) { succeeds }
 
   if not @caches.has_room(cache) { @make_room(cache, edit kernel) }
   @caches.allocate(cache)
@@ -98,9 +98,9 @@ pub inline fn Allocator.allocate(edit self, cache: CacheId, edit kernel: Kernel)
 // Returns an object to its cache. Put it back in its constructed state first, because its next user
 // gets it as it is.
 pub fn Allocator.free(edit self, handle: Handle) fails NotInUse {
-  tested claim fails == not (old self).is_live(handle)
-  tested claim if fails { identical(self, old self) } else { @caches.has_expired(handle) }
-  tested claim every other: Handle {
+  claim fails == not (old self).is_live(handle)
+  claim if fails { identical(self, old self) } else { @caches.has_expired(handle) }
+  claim every other: Handle {
     other == handle or @is_live(other) == (old self).is_live(other)
   }
 

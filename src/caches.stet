@@ -139,12 +139,12 @@ pub fn Caches.may_grow(self, id: CacheId) -> Bool {
 // Takes a free object from a partial slab, or else from an empty one.
 pub inline fn Caches.allocate(edit self, id: CacheId) -> Handle {
   require @has_room(id)
-  tested claim @is_live(result) and not (old self).is_live(result)
-  tested claim every other: Handle {
+  claim @is_live(result) and not (old self).is_live(result)
+  claim every other: Handle {
     result == other or @is_live(other) == (old self).is_live(other)
   }
 
-  tested claim @memory == old @memory
+  claim @memory == old @memory
   claim terminates
   claim never allocates
 
@@ -173,13 +173,13 @@ pub inline fn Caches.allocate(edit self, id: CacheId) -> Handle {
 
 // Returns an object to its slab, and leaves its bytes as they are.
 pub inline fn Caches.free(edit self, handle: Handle) fails NotInUse {
-  tested claim fails == not (old self).is_live(handle)
-  tested claim if fails { identical(self, old self) } else { @has_expired(handle) }
-  tested claim every other: Handle {
+  claim fails == not (old self).is_live(handle)
+  claim if fails { identical(self, old self) } else { @has_expired(handle) }
+  claim every other: Handle {
     other == handle or @is_live(other) == (old self).is_live(other)
   }
 
-  tested claim @memory == old @memory
+  claim @memory == old @memory
   claim terminates
   claim never allocates
 
@@ -188,7 +188,7 @@ pub inline fn Caches.free(edit self, handle: Handle) fails NotInUse {
 
   was_full = slab.is_full()
   @live_count -= 1
-  slab.slots[handle.slot] = ~u64(slab.first_free)
+  slab.slots[handle.slot] = free_word(slab.first_free)
   slab.first_free = u16(handle.slot)
   slab.in_use -= 1
   if slab.in_use == 0 {
@@ -218,7 +218,7 @@ pub fn Caches.make_slab(edit self, id: CacheId, construct: fn(edit [u8])) -> Boo
   }
 
   @slabs.record(page) = Slab {
-    slots: List.filled_by(layout.capacity, slot => ~u64(slot + 1)),
+    slots: List.filled_by(layout.capacity, slot => free_word(u16(slot + 1))),
     object_size: layout.object_size,
     cache: id.index,
   }
@@ -289,6 +289,8 @@ fn Caches.slab_of(self, handle: Handle) -> read Slab? {
   serial = try slab.slots.get(handle.slot)
   if serial == handle.serial and serial <= max_serial { slab } else { none }
 }
+
+fn free_word(next_free: u16) -> u64 { ~u64(next_free) }
 
 fn Slab.is_full(self) -> Bool { @in_use == @slots.size }
 

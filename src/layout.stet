@@ -21,6 +21,7 @@ pub type Layout {
   pub readonly capacity: Size,
 }
   claim 1 <= @object_size <= @stride and @stride % alignment == 0
+  claim @stride == stride_for(@object_size)
   claim @capacity >= 1 and @capacity * @stride <= page_size << @order
 
 // Returns none if the pool has no block that's large enough for one object.
