@@ -7,7 +7,6 @@
 //
 // Times go to standard error, so two builds should write exactly the same to standard output.
 
-import arrays
 import random
 import slab { Allocator, CacheId, Handle, Kind, PageCount }
 
@@ -76,7 +75,7 @@ fn free(edit tables: Tables, edit allocator: Allocator<Tables>, handle: Handle) 
   tables.operations += 1
 }
 
-fn Kernel.step(edit self, in_demand: Resource, limits: [Int; 3]) {
+fn Kernel.step(edit self, in_demand: Resource, limits: [Int]) {
   dice = @rng.next()
   resource = [in_demand, usual_mix[(dice >> 1) & 7]][dice & 1]
   handle = @allocator.allocate(@caches[Int(resource)], edit @tables) catch _ {
@@ -124,7 +123,7 @@ fn run(page_count: PageCount, seed: Int) -> Text {
   var kernel = Kernel { allocator, caches, rng: random.new(seed) }, phase = 0, most_live = 0
   while kernel.tables.operations < operation_count {
     in_demand = Resource.all[phase % 3]
-    limits = arrays.map(Resource.all, resource => {
+    limits = Resource.all.map(resource => {
       share = resource.kept_per_page * (if resource == in_demand { 2.0 } else { 1.0 })
       (share * F64(page_count)).to_int() else panic("it's finite")
     })
