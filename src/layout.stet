@@ -12,6 +12,9 @@ pub type ObjectSize = Int where it >= 1
 // No slab is larger than the largest pool. With that range, finding an object can't overflow.
 pub type Span = Int where 0 <= it <= page_size << max_order
 
+// No slab has more objects than a page of the smallest ones.
+pub const max_capacity = page_size / alignment
+
 // A slab is one block of pages with `capacity` objects in it, `stride` bytes apart. It holds
 // nothing else, since the bookkeeping is kept outside the pool.
 pub type Layout {
@@ -22,13 +25,20 @@ pub type Layout {
 }
   claim 1 <= @object_size <= @stride and @stride % alignment == 0
   claim @stride == stride_for(@object_size)
-  claim @capacity >= 1 and @capacity * @stride <= page_size << @order
+  claim 1 <= @capacity <= max_capacity and @capacity * @stride <= page_size << @order
 
 // Returns none if the pool has no block that's large enough for one object.
 pub fn Layout.choose(object_size: ObjectSize, page_count: PageCount) -> Layout? {
   claim if result is some(chosen) {
     chosen.object_size == object_size and chosen.page_count() <= page_count
   }
+
+  claim every order: Order {
+    if object_size <= block_size(order) <= page_count * page_size { result is not none }
+  }
+
+  claim never panics
+  claim terminates
 
   pool_size = page_count * page_size
   if object_size > pool_size { return none }
@@ -40,7 +50,7 @@ pub fn Layout.choose(object_size: ObjectSize, page_count: PageCount) -> Layout? 
 
   // A larger slab wastes less at its end, but it's harder to find room for. So it doesn't grow past
   // an eighth of the pool just to save space.
-  while is_wasteful(order, stride) and block_size(order + 1) <= pool_size / 8 { order += 1 }
+  while is_wasteful(order, stride) and 2 * block_size(order) <= pool_size / 8 { order += 1 }
 
   Layout { object_size, stride, order, capacity: block_size(order) / stride }
 }

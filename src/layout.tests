@@ -25,3 +25,7 @@ test "an object has to fit in the pool's largest block" {
   expect shape(1 << 43, 1 << 31) == (1 << 31, 1)
   expect shape(Int.max_value(), 1 << 31) is none
 }
+
+test "a wasteful slab of the largest order isn't doubled" {
+  expect shape((1 << 42) + 1, 1 << 31) == (1 << 31, 1)
+}
