@@ -3,14 +3,12 @@
 // Each method here goes from one consistent state to another, and none of them lets a callback
 // reach the allocator. That's why a reclaim callback, which runs between two of them, is free to
 // call any of them.
-//
-// The bookkeeping is kept outside the pool. The usual trick of threading the free list through the
-// free objects would spoil what their constructors built.
 
-import ./layout { Layout, Span, page_size, stride_for }
+import ./layout { Layout, page_size }
 import ./page_lists { Page, PageLists }
 import ./page_pool { PageCount, PagePool }
 import ./slab_lists { Occupancy, SlabLists }
+import ./slabs { Serial, Slab, max_serial }
 
 // Names one of an allocator's caches. They are numbered from 0, in the order they were added.
 pub type CacheId { pub readonly index: u32 }
@@ -52,23 +50,6 @@ pub data NotInUse {}
 
 NotInUse is Shown {
   fn text(self) -> Text { "the handle doesn't refer to an object that's in use" }
-}
-
-// A slab has a word for each of its slots. While the object is in use, that's its serial. While
-// it's free, it's the number of the next free slot with every bit flipped, which is above any
-// serial. The last free slot leads to the number after the slab's last slot.
-const max_serial = ~u64(u16.max_value()) - 1
-
-type Serial = u64 where it <= max_serial
-
-// A page that starts no slab has one with no slots. The size is the same as in the cache's layout,
-// and is repeated so that finding an object doesn't have to wait for that.
-type Slab {
-  slots: List<u64> = [],
-  object_size: Span = 0,
-  in_use: Int = 0,
-  cache: u32 = 0,
-  first_free: u16 = 0,
 }
 
 type Cache { layout: Layout, lists: SlabLists, slabs_made: Int = 0, slabs_released: Int = 0 }
@@ -117,13 +98,13 @@ pub fn Caches.new(page_count: PageCount) -> Caches {
     memory: List.filled(page_count * page_size, u8(0)),
     is_dirty: List.filled(page_count, false),
     caches: [],
-    slabs: PageLists.new(page_count, Slab {}),
+    slabs: PageLists.new(page_count, Slab.blank()),
     last_serial: 0,
   }
 }
 
 pub fn Caches.add(edit self, layout: Layout) -> CacheId {
-  @caches.push(Cache { layout, lists: SlabLists.new(edit @slabs, Slab {}) })
+  @caches.push(Cache { layout, lists: SlabLists.new(edit @slabs, Slab.blank()) })
   CacheId { index: u32(@caches.size - 1) }
 }
 
@@ -151,12 +132,10 @@ pub inline fn Caches.allocate(edit self, id: CacheId) -> Handle {
   edit lists = @caches[id.index].lists
   page = lists.current()
   edit slab = @slabs.record(page)
-  slot = slab.first_free
 
   @live_count += 1
   @last_serial += 1
-  slab.first_free = u16(~replace(edit slab.slots[slot], @last_serial))
-  slab.in_use += 1
+  slot = slab.take_slot(@last_serial)
   is_full = slab.is_full()
   lists.note_allocation(@slabs, is_full)
 
@@ -188,9 +167,7 @@ pub inline fn Caches.free(edit self, handle: Handle) fails NotInUse {
 
   was_full = slab.is_full()
   @live_count -= 1
-  slab.slots[handle.slot] = free_word(slab.first_free)
-  slab.first_free = u16(handle.slot)
-  slab.in_use -= 1
+  slab.free_slot(handle.slot)
   if slab.in_use == 0 {
     @caches[slab.cache].lists.move_to_empty(edit @slabs, handle.page)
   } else if was_full {
@@ -217,12 +194,7 @@ pub fn Caches.make_slab(edit self, id: CacheId, construct: fn(edit [u8])) -> Boo
     construct(edit @memory[start..start + layout.object_size])
   }
 
-  @slabs.record(page) = Slab {
-    slots: List.filled_by(layout.capacity, slot => free_word(u16(slot + 1))),
-    object_size: layout.object_size,
-    cache: id.index,
-  }
-
+  @slabs.record(page) = Slab.new(id.index, layout)
   cache.lists.push_empty(edit @slabs, page)
   cache.slabs_made += 1
   true
@@ -240,7 +212,7 @@ pub fn Caches.release_slab(edit self, id: CacheId, destroy: fn(edit [u8])) -> Bo
     destroy(edit @memory[start..start + layout.object_size])
   }
 
-  @slabs.record(page) = Slab {}
+  @slabs.record(page) = Slab.blank()
   @pages.give_back(page, layout.order)
   cache.slabs_released += 1
   true
@@ -288,14 +260,6 @@ fn Caches.slab_of(self, handle: Handle) -> read Slab? {
   slab = @slabs.record(handle.page)
   serial = try slab.slots.get(handle.slot)
   if serial == handle.serial and serial <= max_serial { slab } else { none }
-}
-
-fn free_word(next_free: u16) -> u64 { ~u64(next_free) }
-
-fn Slab.is_full(self) -> Bool { @in_use == @slots.size }
-
-fn Slab.address(self, page: Page, slot: u32) -> Int {
-  Int(page) * page_size + Int(slot) * stride_for(@object_size)
 }
 
 fn address_of(page: Page, slot: Size, layout: Layout) -> Int {
