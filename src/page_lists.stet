@@ -75,7 +75,12 @@ pub fn PageLists.new<Record: Copy + Owned>(page_count: Size, blank: Record) -> P
 // The list's head has a record too, like a page.
 pub fn PageLists.add_list(edit self, take blank: Record) -> ListId {
   claim u32(result) == (old self).size() and @size() == (old self).size() + 1
-  claim @is_head(u32(result))
+  claim @is_head(u32(result)) and not @has_pages(u32(result))
+  claim every at in 0..(old self).size() {
+    @list_of(at) == (old self).list_of(at)
+      and @rank(at) == (old self).rank(at)
+      and identical(@nodes[at], old @nodes[at])
+  }
 
   head = u32(@nodes.size)
   @nodes.push(Node { previous: head, next: head, record: blank })
@@ -92,9 +97,7 @@ pub fn PageLists.first(self, list: ListId) -> Page? {
 
   proved require @is_head(head)
   claim if result is some(page) { page != head and @list_of(page) == head }
-  claim if result is none {
-    every at in 0..@size() { at == head or @list_of(at) != head }
-  }
+  claim (result is not none) == @has_pages(head)
 
   node = @nodes[u32(list)].next
   if node == u32(list) { none } else { node }
@@ -177,6 +180,10 @@ pub spec fn PageLists.rank(self, at: Int) -> Int {
 
 pub spec fn PageLists.is_head(self, at: Int) -> Bool { at >= 0 and @list_of(at) == at }
 
+pub spec fn PageLists.has_pages(self, head: Int) -> Bool {
+  0 <= head < @size() and @nodes[head].next != head
+}
+
 pub spec fn PageLists.is_unlisted(self, page: Int) -> Bool {
   0 <= page < @size() and @list_of(page) == no_list
 }
@@ -187,6 +194,12 @@ pub spec fn PageLists.has_moved(self, before: PageLists<Record>, page: Int, list
   @size() == before.size()
     and @list_of(page) == list
     and (every at in 0..@size() { at == page or @list_of(at) == before.list_of(at) })
+    and (list == no_list or @has_pages(list))
+    and (every head in 0..@size() {
+      if @is_head(head) and head != list and head != before.list_of(page) {
+        @has_pages(head) == before.has_pages(head)
+      }
+    })
     and every at in 0..@size() { identical(@nodes[at].record, before.nodes[at].record) }
 }
 
