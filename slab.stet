@@ -7,6 +7,7 @@ pub module
 
 import ./src/caches { Caches }
 import ./src/layout { Layout }
+import ./src/page_lists { Page }
 import ./src/page_pool
 import ./src/slab_lists
 
@@ -89,7 +90,7 @@ pub fn Allocator.add_cache(edit self, take kind: Kind<Kernel>) -> CacheId fails 
 pub inline fn Allocator.allocate(edit self, cache: CacheId, edit kernel: Kernel) -> Handle
     fails OutOfMemory {
   claim if succeeds { @is_live(result) }
-  claim if (old self).caches.has_room(cache) { succeeds }
+  claim if (old self).caches.has_free_object(cache) { succeeds }
 
   if not @caches.has_room(cache) { @make_room(cache, edit kernel) }
   @caches.allocate(cache)
@@ -134,12 +135,18 @@ pub fn Allocator.stats(self, cache: CacheId) -> Stats { @caches.stats(cache) }
 
 // Returns the number of the first page of each slab on one of a cache's three lists.
 pub fn Allocator.slabs(self, cache: CacheId, list: Occupancy) -> List<Int> {
+  claim every page: Page {
+    result.has(Int(page)) == (@caches.occupancy(cache, page) == list)
+  }
+
   @caches.slabs_on(cache, list).map(Int)
 }
 
 // Gets a cache a free object, by whatever it takes. This is kept apart from `allocate`, which is
 // compiled into each of its callers.
 fn Allocator.make_room(edit self, cache: CacheId, edit kernel: Kernel) fails OutOfMemory {
+  claim if succeeds { @caches.has_free_object(cache) }
+
   if @caches.may_grow(cache) and @grow(cache, edit kernel) { return }
 
   // A callback that allocates doesn't set off the callbacks again, since that might never end.
@@ -155,6 +162,8 @@ fn Allocator.make_room(edit self, cache: CacheId, edit kernel: Kernel) fails Out
 
 // Makes a slab, releasing no more empty slabs than that needs. Returns false if there's no room.
 fn Allocator.grow(edit self, cache: CacheId, edit kernel: Kernel) -> Bool {
+  claim if result { @caches.has_free_object(cache) }
+
   while not @make_slab(cache, edit kernel) {
     if not @release_a_slab(edit kernel) { return false }
   }
@@ -166,6 +175,8 @@ fn Allocator.grow(edit self, cache: CacheId, edit kernel: Kernel) -> Bool {
 // since one freed object is enough there, while another cache has to empty a whole slab. It gives
 // up after a round that leaves no fewer objects in use.
 fn Allocator.reclaim(edit self, cache: CacheId, edit kernel: Kernel) -> Bool {
+  claim if result { @caches.has_free_object(cache) }
+
   loop {
     live_before = @caches.live_count
     owner_count = @owners.size

@@ -5,7 +5,7 @@
 // call any of them.
 
 import ./layout { Layout, page_size }
-import ./page_lists { Page, PageLists }
+import ./page_lists { Page, PageLists, no_list }
 import ./page_pool { PageCount, PagePool }
 import ./slab_lists { Occupancy, SlabLists }
 import ./slabs { Serial, Slab, max_serial }
@@ -83,6 +83,33 @@ pub type Caches {
   last_serial: Serial,
 }
   claim serials_are_issued(@slabs, @last_serial)
+  claim @memory.size == @pages.page_count * page_size and @is_dirty.size == @pages.page_count
+  claim @slabs.size() == @pages.page_count + @caches.size
+  claim every index, cache in @caches {
+    cache.lists.head == @pages.page_count + index and cache.lists.fits(@slabs)
+  }
+
+  // Each slab has its cache's layout, and the pool has lent it a block of that size.
+  claim every page: Page {
+    if @slab_at(page) is some(slab) {
+      slab.cache < @caches.size
+        and slab.object_size == @caches[slab.cache].layout.object_size
+        and slab.slots.size == @caches[slab.cache].layout.capacity
+        and @pages.lent_size(page) == @caches[slab.cache].layout.page_count()
+    } else {
+      @pages.lent_size(page) == 0
+    }
+  }
+
+  // Each slab is on the list that matches its occupancy, and no other page is on any.
+  claim every page: Page {
+    if @slab_at(page) is some(slab) {
+      slab.cache < @caches.size and @caches[slab.cache].lists.find(@slabs, page) == slab.occupancy()
+    } else {
+      @slabs.list_of(page)
+        == if @pages.page_count <= page < @slabs.size() { Int(page) } else { no_list }
+    }
+  }
 
   // Nothing brings a freed handle back to life.
   claim every pub method except [bytes] {
@@ -109,7 +136,14 @@ pub fn Caches.add(edit self, layout: Layout) -> CacheId {
 }
 
 // Whether a cache has a slab on its partial list or its empty list.
-pub fn Caches.has_room(self, id: CacheId) -> Bool { @caches[id.index].lists.has_room() }
+pub fn Caches.has_room(self, id: CacheId) -> Bool {
+  claim result == @has_free_object(id)
+
+  lists = @caches[id.index].lists
+  proof listed_by_occupancy(self, id)
+  prove if lists.has_room() { @occupancy(id, lists.current()) is some(:partial | :empty) }
+  lists.has_room()
+}
 
 // Whether there's a free block for one of the cache's slabs, or any empty slab to release. In a
 // full pool there seldom is, and this is much cheaper than trying.
@@ -119,18 +153,24 @@ pub fn Caches.may_grow(self, id: CacheId) -> Bool {
 
 // Takes a free object from a partial slab, or else from an empty one.
 pub inline fn Caches.allocate(edit self, id: CacheId) -> Handle {
-  require @has_room(id)
+  proved require @has_free_object(id)
   claim @is_live(result) and not (old self).is_live(result)
   claim every other: Handle {
     result == other or @is_live(other) == (old self).is_live(other)
   }
 
+  claim (old self).occupancy(id, result.page)
+    == if (old self).has_slab(id, :partial) { Occupancy.partial } else { Occupancy.empty }
+
   claim @memory == old @memory
   claim terminates
   claim never allocates
 
+  proof listed_by_occupancy(self, id)
   edit lists = @caches[id.index].lists
   page = lists.current()
+  prove lists.has_room()
+  prove (old self).occupancy(id, page) is some(:partial | :empty)
   edit slab = @slabs.record(page)
 
   @live_count += 1
@@ -178,6 +218,8 @@ pub inline fn Caches.free(edit self, handle: Handle) fails NotInUse {
 // Makes an empty slab out of free pages, and constructs each of its objects. Returns false if
 // there's no free block that's large enough.
 pub fn Caches.make_slab(edit self, id: CacheId, construct: fn(edit [u8])) -> Bool {
+  claim if result { @has_slab(id, :empty) }
+
   edit cache = @caches[id.index]
   layout = cache.layout
   page = @pages.take_block(layout.order) else return false
@@ -189,32 +231,33 @@ pub fn Caches.make_slab(edit self, id: CacheId, construct: fn(edit [u8])) -> Boo
   if is_dirty.has(true) { @memory[slab_start..slab_end].fill(0) }
   is_dirty.fill(true)
 
-  for slot in 0..layout.capacity {
-    start = address_of(page, slot, layout)
-    construct(edit @memory[start..start + layout.object_size])
-  }
-
-  @slabs.record(page) = Slab.new(id.index, layout)
+  visit_objects(edit @memory, page, layout, construct)
   cache.lists.push_empty(edit @slabs, page)
+  prove @keeps_other_lists(old self, page)
+  @slabs.record(page) = Slab.new(id.index, layout)
   cache.slabs_made += 1
+  prove @keeps_other_slabs(old self, page)
+  prove @keeps_other_lists(old self, page)
+  prove @occupancy(id, page) == :empty
   true
 }
 
 // Destroys each object of one of the cache's empty slabs, and frees that slab's pages. Returns
 // false if the cache has no empty slab.
 pub fn Caches.release_slab(edit self, id: CacheId, destroy: fn(edit [u8])) -> Bool {
+  proof listed_by_occupancy(self, id)
   edit cache = @caches[id.index]
   layout = cache.layout
   page = cache.lists.pop_empty(edit @slabs) else return false
+  prove (old self).occupancy(id, page) == :empty
+  prove @pages.lent_size(page) == 1 << layout.order
 
-  for slot in 0..layout.capacity {
-    start = address_of(page, slot, layout)
-    destroy(edit @memory[start..start + layout.object_size])
-  }
-
+  visit_objects(edit @memory, page, layout, destroy)
   @slabs.record(page) = Slab.blank()
   @pages.give_back(page, layout.order)
   cache.slabs_released += 1
+  prove @keeps_other_slabs(old self, page)
+  prove @keeps_other_lists(old self, page)
   true
 }
 
@@ -234,6 +277,12 @@ pub fn Caches.bytes(self, handle: Handle) -> edit [u8]? {
 
 // Returns the first page of each slab on one of a cache's lists.
 pub fn Caches.slabs_on(self, id: CacheId, occupancy: Occupancy) -> List<Page> {
+  claim every page: Page { result.has(page) == (@occupancy(id, page) == occupancy) }
+  claim every j in 0..result.size {
+    every i in 0..j { result[i] != result[j] }
+  }
+
+  proof listed_by_occupancy(self, id)
   @caches[id.index].lists.pages(@slabs, occupancy)
 }
 
@@ -262,6 +311,14 @@ fn Caches.slab_of(self, handle: Handle) -> read Slab? {
   if serial == handle.serial and serial <= max_serial { slab } else { none }
 }
 
+// Calls a constructor or a destructor on each object of a slab.
+fn visit_objects(edit memory: [u8], page: Page, layout: Layout, visit: fn(edit [u8])) {
+  for slot in 0..layout.capacity {
+    start = address_of(page, slot, layout)
+    visit(edit memory[start..start + layout.object_size])
+  }
+}
+
 fn address_of(page: Page, slot: Size, layout: Layout) -> Int {
   Int(page) * page_size + layout.offset(slot)
 }
@@ -271,6 +328,49 @@ fn address_of(page: Page, slot: Size, layout: Layout) -> Int {
 // Whether a handle's serial has been handed out already, and it has no object now.
 pub spec fn Caches.has_expired(self, handle: Handle) -> Bool {
   handle.serial <= @last_serial and not @is_live(handle)
+}
+
+// Whether any of a cache's slabs has a slot that isn't in use, whatever its lists and counts say.
+pub spec fn Caches.has_free_object(self, id: CacheId) -> Bool {
+  @has_slab(id, :partial) or @has_slab(id, :empty)
+}
+
+pub spec fn Caches.has_slab(self, id: CacheId, occupancy: Occupancy) -> Bool {
+  any page: Page { @occupancy(id, page) == occupancy }
+}
+
+// How full the slab that starts at a page is, or none if this cache has no slab there.
+pub spec fn Caches.occupancy(self, id: CacheId, page: Page) -> Occupancy? {
+  if @slab_at(page) is some(slab) and slab.cache == id.index { slab.occupancy() } else { none }
+}
+
+spec fn Caches.slab_at(self, page: Page) -> Slab? {
+  if @slabs.has(page) and @slabs.record(page).slots.size > 0 { @slabs.record(page) } else { none }
+}
+
+spec fn Caches.keeps_other_slabs(self, before: Caches, page: Page) -> Bool {
+  every other: Page {
+    other == page or identical(@slab_at(other), before.slab_at(other))
+  }
+}
+
+spec fn Caches.keeps_other_lists(self, before: Caches, page: Page) -> Bool {
+  @caches.size == before.caches.size and every index in 0..@caches.size {
+    every other: Page {
+      other == page
+        or @caches[index].lists.find(@slabs, other)
+          == before.caches[index].lists.find(before.slabs, other)
+    }
+  }
+}
+
+// A cache's lists have only its own slabs.
+proof fn listed_by_occupancy(caches: Caches, id: CacheId) {
+  claim if id.index < caches.caches.size {
+    every page: Page {
+      caches.caches[id.index].lists.find(caches.slabs, page) == caches.occupancy(id, page)
+    }
+  }
 }
 
 spec fn serials_are_issued(slabs: PageLists<Slab>, last_serial: u64) -> Bool {
