@@ -5,7 +5,7 @@
 
 pub module
 
-import ./src/caches { Caches }
+import ./src/caches { Caches, bytes_follow_the_layout, live_objects_are_apart }
 import ./src/layout { Layout }
 import ./src/page_lists { Page }
 import ./src/page_pool
@@ -76,6 +76,8 @@ pub fn Allocator.new(page_count: PageCount) -> Allocator<Kernel> {
 // Adds a cache, which takes no pages until its first allocation. Use the id that it returns, and
 // that cache's handles, only with this allocator.
 pub fn Allocator.add_cache(edit self, take kind: Kind<Kernel>) -> CacheId fails ObjectTooLarge {
+  claim @caches.has_same_objects(old @caches)
+
   chosen = Layout.choose(kind.size, @caches.pages.page_count)
     else fail ObjectTooLarge { name: kind.name, size: kind.size }
 
@@ -92,6 +94,16 @@ pub inline fn Allocator.allocate(edit self, cache: CacheId, edit kernel: Kernel)
   claim if succeeds { @is_live(result) }
   claim if (old self).caches.has_free_object(cache) { succeeds }
 
+  // Only a reclaim callback could change another object, and none is called if the cache has room.
+  claim if (old self).caches.has_free_object(cache) {
+    succeeds
+      and not (old self).is_live(result)
+      and @caches.keeps_objects(old @caches)
+      and every other: Handle {
+        other == result or @is_live(other) == (old self).is_live(other)
+      }
+  }
+
   if not @caches.has_room(cache) { @make_room(cache, edit kernel) }
   @caches.allocate(cache)
 }
@@ -105,13 +117,19 @@ pub fn Allocator.free(edit self, handle: Handle) fails NotInUse {
     other == handle or @is_live(other) == (old self).is_live(other)
   }
 
+  claim @caches.keeps_objects(old @caches)
+
   @caches.free(handle)
 }
 
 // Releases every empty slab, which destroys its objects. Call this at shutdown, after the last
 // `free`, because dropping an allocator destroys nothing.
 pub fn Allocator.release_empty_slabs(edit self, edit kernel: Kernel) {
-  while @release_a_slab(edit kernel) {}
+  claim @caches.has_same_objects(old @caches)
+
+  while @release_a_slab(edit kernel) {
+    invariant @caches.has_same_objects(old @caches)
+  }
 }
 
 // Whether a handle's object is still in use.
@@ -162,9 +180,12 @@ fn Allocator.make_room(edit self, cache: CacheId, edit kernel: Kernel) fails Out
 
 // Makes a slab, releasing no more empty slabs than that needs. Returns false if there's no room.
 fn Allocator.grow(edit self, cache: CacheId, edit kernel: Kernel) -> Bool {
+  claim @caches.has_same_objects(old @caches)
   claim if result { @caches.has_free_object(cache) }
 
   while not @make_slab(cache, edit kernel) {
+    invariant @caches.has_same_objects(old @caches)
+
     if not @release_a_slab(edit kernel) { return false }
   }
 
@@ -194,17 +215,43 @@ fn Allocator.reclaim(edit self, cache: CacheId, edit kernel: Kernel) -> Bool {
 }
 
 fn Allocator.make_slab(edit self, cache: CacheId, edit kernel: Kernel) -> Bool {
+  claim @caches.has_same_objects(old @caches)
+
   kind = @owners[cache.index].kind
   @caches.make_slab(cache, (edit object) => kind.construct(edit kernel, edit object))
 }
 
 // Releases an empty slab of the first cache that has one. Returns false if none has.
 fn Allocator.release_a_slab(edit self, edit kernel: Kernel) -> Bool {
+  claim @caches.has_same_objects(old @caches)
+
   for Owner { cache, kind } in @owners {
+    invariant @caches.has_same_objects(old @caches)
+
     if @caches.release_slab(cache, (edit object) => kind.destroy(edit kernel, edit object)) {
       return true
     }
   }
 
   false
+}
+
+// No two live objects overlap, and each is aligned and inside the pool.
+pub proof fn live_objects_never_overlap<Kernel>(
+  allocator: Allocator<Kernel>,
+  a: Handle,
+  b: Handle,
+) {
+  require a != b and allocator.is_live(a) and allocator.is_live(b)
+  claim allocator.address(a) is some(a_start)
+    and allocator.bytes(a) is some(a_bytes)
+    and allocator.address(b) is some(b_start)
+    and allocator.bytes(b) is some(b_bytes)
+    and (a_start + a_bytes.size <= b_start or b_start + b_bytes.size <= a_start)
+    and a_start % 8 == 0
+    and a_start + a_bytes.size <= allocator.caches.pages.page_count * page_size
+
+  bytes_follow_the_layout(allocator.caches, a)
+  bytes_follow_the_layout(allocator.caches, b)
+  live_objects_are_apart(allocator.caches, a, b)
 }

@@ -4,9 +4,11 @@
 // reach the allocator. That's why a reclaim callback, which runs between two of them, is free to
 // call any of them.
 
-import ./layout { Layout, page_size }
+part proofs/caches
+
+import ./layout { Layout, alignment, objects_are_apart, page_size }
 import ./page_lists { Page, PageLists, no_list }
-import ./page_pool { PageCount, PagePool }
+import ./page_pool { PageCount, PagePool, lent_blocks_are_apart }
 import ./slab_lists { Occupancy, SlabLists }
 import ./slabs { Serial, Slab, max_serial }
 
@@ -110,6 +112,12 @@ pub type Caches {
         == if @pages.page_count <= page < @slabs.size() { Int(page) } else { no_list }
     }
   }
+
+  // No live object is moved, or has its bytes changed.
+  claim every pub method except [bytes] { @keeps_objects(old self) }
+
+  // Making or releasing a slab doesn't change which objects are in use.
+  claim every pub method except [bytes, allocate, free] { @has_same_objects(old self) }
 
   // Nothing brings a freed handle back to life.
   claim every pub method except [bytes] {
@@ -239,6 +247,7 @@ pub fn Caches.make_slab(edit self, id: CacheId, construct: fn(edit [u8])) -> Boo
   prove @keeps_other_slabs(old self, page)
   prove @keeps_other_lists(old self, page)
   prove @occupancy(id, page) == :empty
+  proof others_are_kept(old self, self, page, layout.page_count())
   true
 }
 
@@ -258,6 +267,7 @@ pub fn Caches.release_slab(edit self, id: CacheId, destroy: fn(edit [u8])) -> Bo
   cache.slabs_released += 1
   prove @keeps_other_slabs(old self, page)
   prove @keeps_other_lists(old self, page)
+  proof others_are_kept(old self, self, page, layout.page_count())
   true
 }
 
@@ -265,6 +275,13 @@ pub fn Caches.is_live(self, handle: Handle) -> Bool { @slab_of(handle) is not no
 
 // Returns where a live object starts, in bytes from the start of the pool.
 pub fn Caches.address(self, handle: Handle) -> Size? {
+  claim if @is_live(handle) {
+    result is some(start) and start == @start_of(handle)
+  } else {
+    result is none
+  }
+
+  proof object_is_in_its_block(self, handle)
   slab = try @slab_of(handle)
   slab.address(handle.page, handle.slot)
 }
@@ -313,9 +330,18 @@ fn Caches.slab_of(self, handle: Handle) -> read Slab? {
 
 // Calls a constructor or a destructor on each object of a slab.
 fn visit_objects(edit memory: [u8], page: Page, layout: Layout, visit: fn(edit [u8])) {
+  spec start = Int(page) * page_size
+  spec end = start + layout.page_count() * page_size
+
+  claim memory.size == old memory.size
+  claim every at in 0..memory.size { start <= at < end or memory[at] == old memory[at] }
+
   for slot in 0..layout.capacity {
-    start = address_of(page, slot, layout)
-    visit(edit memory[start..start + layout.object_size])
+    invariant every at in 0..memory.size { start <= at < end or memory[at] == old memory[at] }
+
+    proof objects_are_apart(layout, slot, slot)
+    address = address_of(page, slot, layout)
+    visit(edit memory[address..address + layout.object_size])
   }
 }
 
@@ -348,29 +374,37 @@ spec fn Caches.slab_at(self, page: Page) -> Slab? {
   if @slabs.has(page) and @slabs.record(page).slots.size > 0 { @slabs.record(page) } else { none }
 }
 
-spec fn Caches.keeps_other_slabs(self, before: Caches, page: Page) -> Bool {
-  every other: Page {
-    other == page or identical(@slab_at(other), before.slab_at(other))
-  }
+// Where a live object starts and ends, going by its cache's layout.
+pub spec fn Caches.start_of(self, handle: Handle) -> Int {
+  handle.page * page_size
+    + if @layout_at(handle.page) is some(layout) { layout.offset(handle.slot) } else { 0 }
 }
 
-spec fn Caches.keeps_other_lists(self, before: Caches, page: Page) -> Bool {
-  @caches.size == before.caches.size and every index in 0..@caches.size {
-    every other: Page {
-      other == page
-        or @caches[index].lists.find(@slabs, other)
-          == before.caches[index].lists.find(before.slabs, other)
+pub spec fn Caches.end_of(self, handle: Handle) -> Int {
+  @start_of(handle) + if @layout_at(handle.page) is some(layout) { layout.object_size } else { 0 }
+}
+
+spec fn Caches.layout_at(self, page: Page) -> Layout? {
+  slab = try @slab_at(page)
+  cache = try @caches.get(slab.cache)
+  cache.layout
+}
+
+// Whether each object that was live, and still is, has the same place and the same bytes.
+pub spec fn Caches.keeps_objects(self, before: Caches) -> Bool {
+  @memory.size == before.memory.size and every handle: Handle {
+    if before.is_live(handle) and @is_live(handle) {
+      @start_of(handle) == before.start_of(handle)
+        and @end_of(handle) == before.end_of(handle)
+        and every at in 0..@memory.size {
+          if @start_of(handle) <= at < @end_of(handle) { @memory[at] == before.memory[at] }
+        }
     }
   }
 }
 
-// A cache's lists have only its own slabs.
-proof fn listed_by_occupancy(caches: Caches, id: CacheId) {
-  claim if id.index < caches.caches.size {
-    every page: Page {
-      caches.caches[id.index].lists.find(caches.slabs, page) == caches.occupancy(id, page)
-    }
-  }
+pub spec fn Caches.has_same_objects(self, before: Caches) -> Bool {
+  @keeps_objects(before) and every handle: Handle { @is_live(handle) == before.is_live(handle) }
 }
 
 spec fn serials_are_issued(slabs: PageLists<Slab>, last_serial: u64) -> Bool {

@@ -261,6 +261,11 @@ pub spec fn PagePool.has_lent(self, before: PagePool, page: Page, size: Int) -> 
     }
 }
 
+pub proof fn lent_blocks_are_apart(pool: PagePool, page: Page, other: Page) {
+  claim pool.lent_size(page) == 0 or page + pool.lent_size(page) <= pool.page_count
+  claim if page < other and pool.lent_size(other) > 0 { page + pool.lent_size(page) <= other }
+}
+
 spec fn PagePool.block_size(self, page: Int) -> Int {
   require 0 <= page < @free_sizes.size
 
