@@ -6,7 +6,7 @@
 
 part proofs/caches
 
-import ./layout { Layout, alignment, objects_are_apart, page_size }
+import ./layout { Layout, Span, alignment, objects_are_apart, page_size }
 import ./page_lists { Page, PageLists, no_list }
 import ./page_pool { PageCount, PagePool, lent_blocks_are_apart }
 import ./slab_lists { Occupancy, SlabLists }
@@ -119,6 +119,11 @@ pub type Caches {
   // Making or releasing a slab doesn't change which objects are in use.
   claim every pub method except [bytes, allocate, free] { @has_same_objects(old self) }
 
+  // Slabs come and go only in the two methods that construct and destroy their objects.
+  claim every pub method except [bytes, make_slab, release_slab] {
+    every page: Page { @starts_slab(page) == (old self).starts_slab(page) }
+  }
+
   // Nothing brings a freed handle back to life.
   claim every pub method except [bytes] {
     every handle: Handle {
@@ -226,7 +231,18 @@ pub inline fn Caches.free(edit self, handle: Handle) fails NotInUse {
 // Makes an empty slab out of free pages, and constructs each of its objects. Returns false if
 // there's no free block that's large enough.
 pub fn Caches.make_slab(edit self, id: CacheId, construct: fn(edit [u8])) -> Bool {
-  claim if result { @has_slab(id, :empty) }
+  claim result == (old self).has_block_for(id)
+  claim if result { @has_slab(id, :empty) } else { identical(self, old self) }
+
+  // The objects are constructed once, in just the slab that appears.
+  claim visit_objects.calls.size == Int(result) except [construct]
+  claim before visit_objects(_, page, layout) {
+    not (old self).starts_slab(page) and layout == (old self).layout_of(id)
+  } except [construct]
+
+  claim every page: Page {
+    @starts_slab(page) == ((old self).starts_slab(page) or visit_objects(page: page) called)
+  } except [construct]
 
   edit cache = @caches[id.index]
   layout = cache.layout
@@ -254,10 +270,25 @@ pub fn Caches.make_slab(edit self, id: CacheId, construct: fn(edit [u8])) -> Boo
 // Destroys each object of one of the cache's empty slabs, and frees that slab's pages. Returns
 // false if the cache has no empty slab.
 pub fn Caches.release_slab(edit self, id: CacheId, destroy: fn(edit [u8])) -> Bool {
+  claim result == (old self).has_slab(id, :empty)
+  claim result or identical(self, old self)
+
+  // The objects are destroyed once, in just the slab that goes, and none of them is in use.
+  claim visit_objects.calls.size == Int(result) except [destroy]
+  claim before visit_objects(_, page, layout) {
+    (old self).occupancy(id, page) == :empty and layout == (old self).layout_of(id)
+  } except [destroy]
+
+  claim every page: Page {
+    @starts_slab(page) == ((old self).starts_slab(page) and not visit_objects(page: page) called)
+  } except [destroy]
+
   proof listed_by_occupancy(self, id)
+  proof empty_slabs_are_listed(self, id)
   edit cache = @caches[id.index]
   layout = cache.layout
   page = cache.lists.pop_empty(edit @slabs) else return false
+  prove @keeps_other_lists(old self, page)
   prove (old self).occupancy(id, page) == :empty
   prove @pages.lent_size(page) == 1 << layout.order
 
@@ -333,16 +364,27 @@ fn visit_objects(edit memory: [u8], page: Page, layout: Layout, visit: fn(edit [
   spec start = Int(page) * page_size
   spec end = start + layout.page_count() * page_size
 
+  // There's one call for each slot, in order, and it's given just that slot's object.
+  claim visit_object.calls.size == layout.capacity except [visit]
+  claim before visit_object(_, address, size) {
+    address == start + visit_object.calls.size * layout.stride and size == layout.object_size
+  } except [visit]
+
   claim memory.size == old memory.size
   claim every at in 0..memory.size { start <= at < end or memory[at] == old memory[at] }
 
   for slot in 0..layout.capacity {
+    invariant visit_object.calls.size == slot
     invariant every at in 0..memory.size { start <= at < end or memory[at] == old memory[at] }
 
     proof objects_are_apart(layout, slot, slot)
-    address = address_of(page, slot, layout)
-    visit(edit memory[address..address + layout.object_size])
+    visit_object(edit memory, address_of(page, slot, layout), layout.object_size, visit)
   }
+}
+
+// A claim can't count the calls of a function parameter, so they all go through here.
+fn visit_object(edit memory: [u8], address: Int, size: Span, visit: fn(edit [u8])) {
+  visit(edit memory[address..address + size])
 }
 
 fn address_of(page: Page, slot: Size, layout: Layout) -> Int {
@@ -368,6 +410,18 @@ pub spec fn Caches.has_slab(self, id: CacheId, occupancy: Occupancy) -> Bool {
 // How full the slab that starts at a page is, or none if this cache has no slab there.
 pub spec fn Caches.occupancy(self, id: CacheId, page: Page) -> Occupancy? {
   if @slab_at(page) is some(slab) and slab.cache == id.index { slab.occupancy() } else { none }
+}
+
+pub spec fn Caches.starts_slab(self, page: Page) -> Bool { @slab_at(page) is not none }
+
+// Whether the pool has a free block that's large enough for one of a cache's slabs.
+pub spec fn Caches.has_block_for(self, id: CacheId) -> Bool {
+  @layout_of(id) is some(layout) and @pages.has_block(layout.order)
+}
+
+spec fn Caches.layout_of(self, id: CacheId) -> Layout? {
+  cache = try @caches.get(id.index)
+  cache.layout
 }
 
 spec fn Caches.slab_at(self, page: Page) -> Slab? {

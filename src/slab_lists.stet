@@ -13,7 +13,11 @@ import ./page_lists { Page, PageLists, Position, no_list }
 pub type Occupancy = empty | partial | full
 
 // A boundary with no slab after it is at the head.
-pub type SlabLists { pub readonly head: Position, first_with_room: Position, first_empty: Position }
+pub type SlabLists {
+  pub readonly head: Position,
+  first_with_room: Position,
+  pub readonly first_empty: Position,
+}
 
 pub fn SlabLists.new<Slab>(edit slabs: PageLists<Slab>, take blank: Slab) -> SlabLists {
   head = u32(slabs.add_list(blank))

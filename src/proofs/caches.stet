@@ -105,3 +105,14 @@ proof fn listed_by_occupancy(caches: Caches, id: CacheId) {
     }
   }
 }
+
+proof fn empty_slabs_are_listed(caches: Caches, id: CacheId) {
+  claim if caches.caches.get(id.index) is some(cache) {
+    cache.lists.has_empty() == caches.has_slab(id, :empty)
+  }
+
+  listed_by_occupancy(caches, id)
+  prove if caches.caches.get(id.index) is some(cache) and cache.lists.has_empty() {
+    caches.occupancy(id, cache.lists.first_empty) == :empty
+  }
+}
