@@ -52,6 +52,8 @@ pub unique type Allocator<Kernel> {
   owners: List<Owner<Kernel>>,
   is_reclaiming: Bool,
 }
+  claim @owners.size == @caches.count()
+  claim every index, owner in @owners { owner.cache.index == index }
 
 type Owner<Kernel> { cache: CacheId, kind: Kind<Kernel> }
 
@@ -93,6 +95,7 @@ pub inline fn Allocator.allocate(edit self, cache: CacheId, edit kernel: Kernel)
     fails OutOfMemory {
   claim if succeeds { @is_live(result) }
   claim if (old self).caches.has_free_object(cache) { succeeds }
+  claim if fails { @caches.is_exhausted(cache) }
 
   // Only a reclaim callback could change another object, and none is called if the cache has room.
   claim if (old self).caches.has_free_object(cache) {
@@ -125,6 +128,7 @@ pub fn Allocator.free(edit self, handle: Handle) fails NotInUse {
 // Releases every empty slab, which destroys its objects. Call this at shutdown, after the last
 // `free`, because dropping an allocator destroys nothing.
 pub fn Allocator.release_empty_slabs(edit self, edit kernel: Kernel) {
+  claim not @caches.has_empty_slab()
   claim @caches.has_same_objects(old @caches)
 
   while @release_a_slab(edit kernel) {
@@ -163,7 +167,8 @@ pub fn Allocator.slabs(self, cache: CacheId, list: Occupancy) -> List<Int> {
 // Gets a cache a free object, by whatever it takes. This is kept apart from `allocate`, which is
 // compiled into each of its callers.
 fn Allocator.make_room(edit self, cache: CacheId, edit kernel: Kernel) fails OutOfMemory {
-  claim if succeeds { @caches.has_free_object(cache) }
+  proved require not @caches.has_free_object(cache)
+  claim if succeeds { @caches.has_free_object(cache) } else { @caches.is_exhausted(cache) }
 
   if @caches.may_grow(cache) and @grow(cache, edit kernel) { return }
 
@@ -180,10 +185,12 @@ fn Allocator.make_room(edit self, cache: CacheId, edit kernel: Kernel) fails Out
 
 // Makes a slab, releasing no more empty slabs than that needs. Returns false if there's no room.
 fn Allocator.grow(edit self, cache: CacheId, edit kernel: Kernel) -> Bool {
+  proved require not @caches.has_free_object(cache)
   claim @caches.has_same_objects(old @caches)
-  claim if result { @caches.has_free_object(cache) }
+  claim if result { @caches.has_free_object(cache) } else { @caches.is_exhausted(cache) }
 
   while not @make_slab(cache, edit kernel) {
+    invariant not @caches.has_free_object(cache)
     invariant @caches.has_same_objects(old @caches)
 
     if not @release_a_slab(edit kernel) { return false }
@@ -196,12 +203,17 @@ fn Allocator.grow(edit self, cache: CacheId, edit kernel: Kernel) -> Bool {
 // since one freed object is enough there, while another cache has to empty a whole slab. It gives
 // up after a round that leaves no fewer objects in use.
 fn Allocator.reclaim(edit self, cache: CacheId, edit kernel: Kernel) -> Bool {
-  claim if result { @caches.has_free_object(cache) }
+  proved require @caches.is_exhausted(cache)
+  claim if result { @caches.has_free_object(cache) } else { @caches.is_exhausted(cache) }
 
   loop {
+    invariant @caches.is_exhausted(cache)
+
     live_before = @caches.live_count
     owner_count = @owners.size
     for turn in Int(cache.index)..Int(cache.index) + owner_count {
+      invariant @caches.is_exhausted(cache)
+
       reclaim = @owners[if turn < owner_count { turn } else { turn - owner_count }].kind.reclaim
       reclaim(edit kernel, edit self)
 
@@ -223,10 +235,18 @@ fn Allocator.make_slab(edit self, cache: CacheId, edit kernel: Kernel) -> Bool {
 
 // Releases an empty slab of the first cache that has one. Returns false if none has.
 fn Allocator.release_a_slab(edit self, edit kernel: Kernel) -> Bool {
+  claim result or (identical(@caches, old @caches) and not @caches.has_empty_slab())
+  claim every cache: CacheId {
+    not @caches.has_free_object(cache) or (old self).caches.has_free_object(cache)
+  }
+
   claim @caches.has_same_objects(old @caches)
 
-  for Owner { cache, kind } in @owners {
-    invariant @caches.has_same_objects(old @caches)
+  for index, Owner { cache, kind } in @owners {
+    invariant identical(@caches, old @caches)
+    invariant every earlier: CacheId {
+      earlier.index >= index or not @caches.has_slab(earlier, :empty)
+    }
 
     if @caches.release_slab(cache, (edit object) => kind.destroy(edit kernel, edit object)) {
       return true

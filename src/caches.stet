@@ -119,6 +119,8 @@ pub type Caches {
   // Making or releasing a slab doesn't change which objects are in use.
   claim every pub method except [bytes, allocate, free] { @has_same_objects(old self) }
 
+  claim every pub method except [bytes, add] { @count() == (old self).count() }
+
   // Slabs come and go only in the two methods that construct and destroy their objects.
   claim every pub method except [bytes, make_slab, release_slab] {
     every page: Page { @starts_slab(page) == (old self).starts_slab(page) }
@@ -144,6 +146,8 @@ pub fn Caches.new(page_count: PageCount) -> Caches {
 }
 
 pub fn Caches.add(edit self, layout: Layout) -> CacheId {
+  claim result.index == (old self).count() and @count() == (old self).count() + 1
+
   @caches.push(Cache { layout, lists: SlabLists.new(edit @slabs, Slab.blank()) })
   CacheId { index: u32(@caches.size - 1) }
 }
@@ -161,6 +165,15 @@ pub fn Caches.has_room(self, id: CacheId) -> Bool {
 // Whether there's a free block for one of the cache's slabs, or any empty slab to release. In a
 // full pool there seldom is, and this is much cheaper than trying.
 pub fn Caches.may_grow(self, id: CacheId) -> Bool {
+  claim result or not (@has_block_for(id) or @has_empty_slab())
+
+  prove every other: CacheId {
+    not @has_slab(other, :empty)
+      or @caches.get(other.index) is some(cache) and cache.lists.has_empty()
+  } by {
+    empty_slabs_are_listed(self, other)
+  }
+
   @pages.has_block(@caches[id.index].layout.order) or @caches.any(cache => cache.lists.has_empty())
 }
 
@@ -272,6 +285,9 @@ pub fn Caches.make_slab(edit self, id: CacheId, construct: fn(edit [u8])) -> Boo
 pub fn Caches.release_slab(edit self, id: CacheId, destroy: fn(edit [u8])) -> Bool {
   claim result == (old self).has_slab(id, :empty)
   claim result or identical(self, old self)
+  claim every other: CacheId {
+    not @has_free_object(other) or (old self).has_free_object(other)
+  }
 
   // The objects are destroyed once, in just the slab that goes, and none of them is in use.
   claim visit_objects.calls.size == Int(result) except [destroy]
@@ -411,6 +427,17 @@ pub spec fn Caches.has_slab(self, id: CacheId, occupancy: Occupancy) -> Bool {
 pub spec fn Caches.occupancy(self, id: CacheId, page: Page) -> Occupancy? {
   if @slab_at(page) is some(slab) and slab.cache == id.index { slab.occupancy() } else { none }
 }
+
+pub spec fn Caches.has_empty_slab(self) -> Bool {
+  any id: CacheId { id.index < @count() and @has_slab(id, :empty) }
+}
+
+// Whether a cache has no free object, and nothing short of freeing one could give it one.
+pub spec fn Caches.is_exhausted(self, id: CacheId) -> Bool {
+  not @has_free_object(id) and not @has_block_for(id) and not @has_empty_slab()
+}
+
+pub spec fn Caches.count(self) -> Int { @caches.size }
 
 pub spec fn Caches.starts_slab(self, page: Page) -> Bool { @slab_at(page) is not none }
 
