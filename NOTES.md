@@ -27,4 +27,6 @@
 - A constructor always starts from zeroed bytes, and can't fail.
 - A handle that's loaded from zeroed bytes is never live.
 - A cache that a reclaim callback adds isn't asked until the next round.
-- A size below 1, or a page count outside its range, is the caller's bug, and panics.
+- A size below 1, a page count outside its range, or a cache's id that the allocator doesn't have is
+  the caller's bug, and panics. So does a reclaim callback that swaps the allocator for one with
+  fewer caches.

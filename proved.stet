@@ -1,6 +1,7 @@
 // Rules that take several calls to state. `stet prove` proves them, and nothing runs them.
 
-import ./slab { Allocator, Handle, live_objects_never_overlap }
+import ./slab { Allocator, CacheId, Handle, Kind, live_objects_never_overlap }
+import ./src/caches
 
 // Writing to one object changes no other.
 pub fn write_byte(
@@ -18,4 +19,47 @@ pub fn write_byte(
 
   edit object = allocator.bytes(handle) else return
   object[at] = byte
+}
+
+// A claim that a call never panics would cover its callbacks too, so it can't go on the allocator's
+// own methods. These callbacks don't panic, and the proofs know nothing else about what they do.
+pub data Kernel { spare: List<Handle>, byte: u8 }
+
+fn scribble(edit kernel: Kernel, edit object: [u8]) { object.fill(kernel.byte) }
+
+fn free_spares(edit kernel: Kernel, edit allocator: Allocator<Kernel>) {
+  for handle in kernel.spare {
+    allocator.free(handle) catch _ {}
+  }
+}
+
+pub fn busy_kind() -> Kind<Kernel> {
+  Kind { name: "any", size: 1, construct: scribble, destroy: scribble, reclaim: free_spares }
+}
+
+pub fn allocate_never_panics(
+  edit allocator: Allocator<Kernel>,
+  cache: CacheId,
+  edit kernel: Kernel,
+) -> Handle {
+  proved require allocator.has_cache(cache)
+  claim never panics except [caches.next_serial, caches.count_one, slab.caches_are_gone]
+  claim terminates
+
+  allocator.allocate(cache, edit kernel)
+}
+
+pub fn release_never_panics(edit allocator: Allocator<Kernel>, edit kernel: Kernel) {
+  claim never panics except [caches.count_one]
+  claim terminates
+
+  allocator.release_empty_slabs(edit kernel)
+}
+
+// `bytes` lends a place, so it can't have claims of its own.
+pub fn bytes_never_panics(allocator: Allocator<Kernel>, handle: Handle) -> Size? {
+  claim never panics
+
+  proof slab.bytes_are_at_the_address(allocator, handle)
+  allocator.bytes(handle)?.size
 }

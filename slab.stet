@@ -5,9 +5,11 @@
 
 pub module
 
-import ./src/caches { Caches, bytes_follow_the_layout, live_objects_are_apart }
+import ./src/caches {
+  Caches, bytes_follow_the_layout, live_count_is_bounded, live_objects_are_apart,
+}
 import ./src/layout { Layout }
-import ./src/page_lists { Page }
+import ./src/page_lists { Page, PageLists }
 import ./src/page_pool
 import ./src/slab_lists
 
@@ -72,13 +74,17 @@ OutOfMemory is Shown {
 }
 
 pub fn Allocator.new(page_count: PageCount) -> Allocator<Kernel> {
+  claim never panics
+
   Allocator { caches: Caches.new(page_count), owners: [], is_reclaiming: false }
 }
 
 // Adds a cache, which takes no pages until its first allocation. Use the id that it returns, and
 // that cache's handles, only with this allocator.
 pub fn Allocator.add_cache(edit self, take kind: Kind<Kernel>) -> CacheId fails ObjectTooLarge {
+  claim if succeeds { @has_cache(result) }
   claim @caches.has_same_objects(old @caches)
+  claim never panics except [PageLists.add_list]
 
   chosen = Layout.choose(kind.size, @caches.pages.page_count)
     else fail ObjectTooLarge { name: kind.name, size: kind.size }
@@ -93,6 +99,7 @@ pub fn Allocator.add_cache(edit self, take kind: Kind<Kernel>) -> CacheId fails 
 // that `kernel` lets them find.
 pub inline fn Allocator.allocate(edit self, cache: CacheId, edit kernel: Kernel) -> Handle
     fails OutOfMemory {
+  require @caches.has(cache)
   claim if succeeds { @is_live(result) }
   claim if (old self).caches.has_free_object(cache) { succeeds }
   claim if fails { @caches.is_exhausted(cache) }
@@ -121,6 +128,7 @@ pub fn Allocator.free(edit self, handle: Handle) fails NotInUse {
   }
 
   claim @caches.keeps_objects(old @caches)
+  claim never panics
 
   @caches.free(handle)
 }
@@ -133,6 +141,7 @@ pub fn Allocator.release_empty_slabs(edit self, edit kernel: Kernel) {
 
   while @release_a_slab(edit kernel) {
     invariant @caches.has_same_objects(old @caches)
+    decreases @caches.pages.page_count - @caches.pages.free_count
   }
 }
 
@@ -145,21 +154,38 @@ pub fn Allocator.bytes(self, handle: Handle) -> edit [u8]? { @caches.bytes(handl
 
 // Returns where an object starts, in bytes from the start of the pool, or none once it's been
 // freed.
-pub fn Allocator.address(self, handle: Handle) -> Size? { @caches.address(handle) }
+pub fn Allocator.address(self, handle: Handle) -> Size? {
+  claim never panics
+
+  @caches.address(handle)
+}
 
 // How many objects are in use, in all the caches.
-pub fn Allocator.live_count(self) -> Size { @caches.live_count }
+pub fn Allocator.live_count(self) -> Size {
+  claim never panics
+
+  proof live_count_is_bounded(@caches)
+  @caches.live_count
+}
 
 pub fn Allocator.free_pages(self) -> Size { @caches.pages.free_count }
 
 // It takes time in proportion to the cache's slabs.
-pub fn Allocator.stats(self, cache: CacheId) -> Stats { @caches.stats(cache) }
+pub fn Allocator.stats(self, cache: CacheId) -> Stats {
+  require @caches.has(cache)
+  claim never panics
+
+  @caches.stats(cache)
+}
 
 // Returns the number of the first page of each slab on one of a cache's three lists.
 pub fn Allocator.slabs(self, cache: CacheId, list: Occupancy) -> List<Int> {
+  require @caches.has(cache)
   claim every page: Page {
     result.has(Int(page)) == (@caches.occupancy(cache, page) == list)
   }
+
+  claim never panics
 
   @caches.slabs_on(cache, list).map(Int)
 }
@@ -167,7 +193,8 @@ pub fn Allocator.slabs(self, cache: CacheId, list: Occupancy) -> List<Int> {
 // Gets a cache a free object, by whatever it takes. This is kept apart from `allocate`, which is
 // compiled into each of its callers.
 fn Allocator.make_room(edit self, cache: CacheId, edit kernel: Kernel) fails OutOfMemory {
-  proved require not @caches.has_free_object(cache)
+  proved require @caches.has(cache) and not @caches.has_free_object(cache)
+  claim @caches.has(cache)
   claim if succeeds { @caches.has_free_object(cache) } else { @caches.is_exhausted(cache) }
 
   if @caches.may_grow(cache) and @grow(cache, edit kernel) { return }
@@ -185,13 +212,15 @@ fn Allocator.make_room(edit self, cache: CacheId, edit kernel: Kernel) fails Out
 
 // Makes a slab, releasing no more empty slabs than that needs. Returns false if there's no room.
 fn Allocator.grow(edit self, cache: CacheId, edit kernel: Kernel) -> Bool {
-  proved require not @caches.has_free_object(cache)
+  proved require @caches.has(cache) and not @caches.has_free_object(cache)
+  claim @caches.has(cache)
   claim @caches.has_same_objects(old @caches)
   claim if result { @caches.has_free_object(cache) } else { @caches.is_exhausted(cache) }
 
   while not @make_slab(cache, edit kernel) {
-    invariant not @caches.has_free_object(cache)
+    invariant @caches.has(cache) and not @caches.has_free_object(cache)
     invariant @caches.has_same_objects(old @caches)
+    decreases @caches.pages.page_count - @caches.pages.free_count
 
     if not @release_a_slab(edit kernel) { return false }
   }
@@ -203,19 +232,21 @@ fn Allocator.grow(edit self, cache: CacheId, edit kernel: Kernel) -> Bool {
 // since one freed object is enough there, while another cache has to empty a whole slab. It gives
 // up after a round that leaves no fewer objects in use.
 fn Allocator.reclaim(edit self, cache: CacheId, edit kernel: Kernel) -> Bool {
-  proved require @caches.is_exhausted(cache)
+  proved require @caches.has(cache) and @caches.is_exhausted(cache)
+  claim @caches.has(cache)
   claim if result { @caches.has_free_object(cache) } else { @caches.is_exhausted(cache) }
 
   loop {
-    invariant @caches.is_exhausted(cache)
+    invariant @caches.has(cache) and @caches.is_exhausted(cache)
+    decreases @caches.live_count
 
+    proof live_count_is_bounded(@caches)
     live_before = @caches.live_count
     owner_count = @owners.size
     for turn in Int(cache.index)..Int(cache.index) + owner_count {
-      invariant @caches.is_exhausted(cache)
+      invariant @owners.size >= owner_count and @caches.is_exhausted(cache)
 
-      reclaim = @owners[if turn < owner_count { turn } else { turn - owner_count }].kind.reclaim
-      reclaim(edit kernel, edit self)
+      @ask_owner(if turn < owner_count { turn } else { turn - owner_count }, edit kernel)
 
       // The callback may have moved or released any slab, so the search starts afresh.
       if @caches.has_room(cache) { return true }
@@ -226,7 +257,20 @@ fn Allocator.reclaim(edit self, cache: CacheId, edit kernel: Kernel) -> Bool {
   }
 }
 
+inline fn Allocator.ask_owner(edit self, index: Int, edit kernel: Kernel) {
+  proved require 0 <= index < @owners.size
+  claim @owners.size >= old @owners.size
+
+  owner_count = @owners.size
+  reclaim = @owners[index].kind.reclaim
+  reclaim(edit kernel, edit self)
+  if @owners.size < owner_count { caches_are_gone() }
+}
+
+fn caches_are_gone() -> never { panic("a reclaim callback replaced the allocator") }
+
 fn Allocator.make_slab(edit self, cache: CacheId, edit kernel: Kernel) -> Bool {
+  proved require @caches.has(cache)
   claim @caches.has_same_objects(old @caches)
 
   kind = @owners[cache.index].kind
@@ -235,6 +279,8 @@ fn Allocator.make_slab(edit self, cache: CacheId, edit kernel: Kernel) -> Bool {
 
 // Releases an empty slab of the first cache that has one. Returns false if none has.
 fn Allocator.release_a_slab(edit self, edit kernel: Kernel) -> Bool {
+  claim @caches.pages.page_count == old @caches.pages.page_count
+  claim if result { @caches.pages.free_count > old @caches.pages.free_count }
   claim result or (identical(@caches, old @caches) and not @caches.has_empty_slab())
   claim every cache: CacheId {
     not @caches.has_free_object(cache) or (old self).caches.has_free_object(cache)
@@ -256,6 +302,9 @@ fn Allocator.release_a_slab(edit self, edit kernel: Kernel) -> Bool {
   false
 }
 
+// Whether an id is one that this allocator has given out.
+pub spec fn Allocator.has_cache(self, cache: CacheId) -> Bool { @caches.has(cache) }
+
 // No two live objects overlap, and each is aligned and inside the pool.
 pub proof fn live_objects_never_overlap<Kernel>(
   allocator: Allocator<Kernel>,
@@ -274,4 +323,19 @@ pub proof fn live_objects_never_overlap<Kernel>(
   bytes_follow_the_layout(allocator.caches, a)
   bytes_follow_the_layout(allocator.caches, b)
   live_objects_are_apart(allocator.caches, a, b)
+}
+
+// A live object's bytes are inside the pool, and start at its address.
+pub proof fn bytes_are_at_the_address<Kernel>(allocator: Allocator<Kernel>, handle: Handle) {
+  claim allocator.caches.lies_in_its_block(handle)
+  claim if allocator.is_live(handle) {
+    allocator.address(handle) is some(start)
+      and allocator.bytes(handle) is some(bytes)
+      and allocator.caches.has_bytes_at(start, bytes)
+  } else {
+    allocator.address(handle) is none and allocator.bytes(handle) is none
+  }
+
+  caches.object_is_in_its_block(allocator.caches, handle)
+  bytes_follow_the_layout(allocator.caches, handle)
 }

@@ -6,7 +6,7 @@
 
 part proofs/caches
 
-import ./layout { Layout, Span, alignment, objects_are_apart, page_size }
+import ./layout { Layout, Span, alignment, max_capacity, objects_are_apart, page_size }
 import ./page_lists { Page, PageLists, no_list }
 import ./page_pool { PageCount, PagePool, lent_blocks_are_apart }
 import ./slab_lists { Occupancy, SlabLists }
@@ -83,6 +83,9 @@ pub type Caches {
   // For each page, the slab that starts there, if one does. A slab is known by its first page.
   slabs: PageLists<Slab>,
   last_serial: Serial,
+
+  // For each page, how many objects its slab has in use.
+  counts: ProofOnly<List<Int>>,
 }
   claim serials_are_issued(@slabs, @last_serial)
   claim @memory.size == @pages.page_count * page_size and @is_dirty.size == @pages.page_count
@@ -90,6 +93,10 @@ pub type Caches {
   claim every index, cache in @caches {
     cache.lists.head == @pages.page_count + index and cache.lists.fits(@slabs)
   }
+
+  // The count of live objects agrees with the slabs.
+  claim @counts.size == @pages.page_count and @live_count == @counts.sum()
+  claim every page, count in @counts { count == @slabs.record(u32(page)).in_use }
 
   // Each slab has its cache's layout, and the pool has lent it a block of that size.
   claim every page: Page {
@@ -142,6 +149,7 @@ pub fn Caches.new(page_count: PageCount) -> Caches {
     caches: [],
     slabs: PageLists.new(page_count, Slab.blank()),
     last_serial: 0,
+    counts: proof_only(range_list(0, page_count).map(_ => 0)),
   }
 }
 
@@ -152,8 +160,11 @@ pub fn Caches.add(edit self, layout: Layout) -> CacheId {
   CacheId { index: u32(@caches.size - 1) }
 }
 
+pub fn Caches.has(self, id: CacheId) -> Bool { id.index < @caches.size }
+
 // Whether a cache has a slab on its partial list or its empty list.
 pub fn Caches.has_room(self, id: CacheId) -> Bool {
+  proved require @has(id)
   claim result == @has_free_object(id)
 
   lists = @caches[id.index].lists
@@ -165,6 +176,7 @@ pub fn Caches.has_room(self, id: CacheId) -> Bool {
 // Whether there's a free block for one of the cache's slabs, or any empty slab to release. In a
 // full pool there seldom is, and this is much cheaper than trying.
 pub fn Caches.may_grow(self, id: CacheId) -> Bool {
+  proved require @has(id)
   claim result or not (@has_block_for(id) or @has_empty_slab())
 
   prove every other: CacheId {
@@ -179,7 +191,7 @@ pub fn Caches.may_grow(self, id: CacheId) -> Bool {
 
 // Takes a free object from a partial slab, or else from an empty one.
 pub inline fn Caches.allocate(edit self, id: CacheId) -> Handle {
-  proved require @has_free_object(id)
+  proved require @has(id) and @has_free_object(id)
   claim @is_live(result) and not (old self).is_live(result)
   claim every other: Handle {
     result == other or @is_live(other) == (old self).is_live(other)
@@ -189,10 +201,12 @@ pub inline fn Caches.allocate(edit self, id: CacheId) -> Handle {
     == if (old self).has_slab(id, :partial) { Occupancy.partial } else { Occupancy.empty }
 
   claim @memory == old @memory
+  claim never panics except [next_serial]
   claim terminates
   claim never allocates
 
   proof listed_by_occupancy(self, id)
+  proof live_count_is_bounded(self)
   edit lists = @caches[id.index].lists
   page = lists.current()
   prove lists.has_room()
@@ -200,8 +214,9 @@ pub inline fn Caches.allocate(edit self, id: CacheId) -> Handle {
   edit slab = @slabs.record(page)
 
   @live_count += 1
-  @last_serial += 1
+  @last_serial = next_serial(@last_serial)
   slot = slab.take_slot(@last_serial)
+  @counts = proof_only(@counts.with_item_at(page, slab.in_use))
   is_full = slab.is_full()
   lists.note_allocation(@slabs, is_full)
 
@@ -225,15 +240,18 @@ pub inline fn Caches.free(edit self, handle: Handle) fails NotInUse {
   }
 
   claim @memory == old @memory
+  claim never panics
   claim terminates
   claim never allocates
 
+  proof live_count_is_bounded(self)
   if not @is_live(handle) { fail NotInUse {} }
   edit slab = @slabs.record(handle.page)
 
   was_full = slab.is_full()
   @live_count -= 1
   slab.free_slot(handle.slot)
+  @counts = proof_only(@counts.with_item_at(handle.page, slab.in_use))
   if slab.in_use == 0 {
     @caches[slab.cache].lists.move_to_empty(edit @slabs, handle.page)
   } else if was_full {
@@ -244,6 +262,7 @@ pub inline fn Caches.free(edit self, handle: Handle) fails NotInUse {
 // Makes an empty slab out of free pages, and constructs each of its objects. Returns false if
 // there's no free block that's large enough.
 pub fn Caches.make_slab(edit self, id: CacheId, construct: fn(edit [u8])) -> Bool {
+  proved require @has(id)
   claim result == (old self).has_block_for(id)
   claim if result { @has_slab(id, :empty) } else { identical(self, old self) }
 
@@ -272,7 +291,7 @@ pub fn Caches.make_slab(edit self, id: CacheId, construct: fn(edit [u8])) -> Boo
   cache.lists.push_empty(edit @slabs, page)
   prove @keeps_other_lists(old self, page)
   @slabs.record(page) = Slab.new(id.index, layout)
-  cache.slabs_made += 1
+  count_one(edit cache.slabs_made)
   prove @keeps_other_slabs(old self, page)
   prove @keeps_other_lists(old self, page)
   prove @occupancy(id, page) == :empty
@@ -283,8 +302,10 @@ pub fn Caches.make_slab(edit self, id: CacheId, construct: fn(edit [u8])) -> Boo
 // Destroys each object of one of the cache's empty slabs, and frees that slab's pages. Returns
 // false if the cache has no empty slab.
 pub fn Caches.release_slab(edit self, id: CacheId, destroy: fn(edit [u8])) -> Bool {
+  proved require @has(id)
   claim result == (old self).has_slab(id, :empty)
-  claim result or identical(self, old self)
+  claim if result { @pages.free_count > old @pages.free_count } else { identical(self, old self) }
+  claim @pages.page_count == old @pages.page_count
   claim every other: CacheId {
     not @has_free_object(other) or (old self).has_free_object(other)
   }
@@ -311,7 +332,7 @@ pub fn Caches.release_slab(edit self, id: CacheId, destroy: fn(edit [u8])) -> Bo
   visit_objects(edit @memory, page, layout, destroy)
   @slabs.record(page) = Slab.blank()
   @pages.give_back(page, layout.order)
-  cache.slabs_released += 1
+  count_one(edit cache.slabs_released)
   prove @keeps_other_slabs(old self, page)
   prove @keeps_other_lists(old self, page)
   proof others_are_kept(old self, self, page, layout.page_count())
@@ -341,6 +362,7 @@ pub fn Caches.bytes(self, handle: Handle) -> edit [u8]? {
 
 // Returns the first page of each slab on one of a cache's lists.
 pub fn Caches.slabs_on(self, id: CacheId, occupancy: Occupancy) -> List<Page> {
+  proved require @has(id)
   claim every page: Page { result.has(page) == (@occupancy(id, page) == occupancy) }
   claim every j in 0..result.size {
     every i in 0..j { result[i] != result[j] }
@@ -352,9 +374,17 @@ pub fn Caches.slabs_on(self, id: CacheId, occupancy: Occupancy) -> List<Page> {
 
 // This walks the cache's lists, so that allocating and freeing have fewer counts to keep.
 pub fn Caches.stats(self, id: CacheId) -> Stats {
+  proved require @has(id)
+
   cache = @caches[id.index]
   full = @slabs_on(id, :full)
   partial = @slabs_on(id, :partial)
+  proof pigeonhole_in_range(full, page => Int(page), 0, 1 << 32)
+  proof pigeonhole_in_range(partial, page => Int(page), 0, 1 << 32)
+  prove every page in full + partial {
+    @slabs.has(page) and 0 <= @slabs.record(page).in_use <= max_capacity
+  }
+
   Stats {
     pages_per_slab: cache.layout.page_count(),
     objects_per_slab: cache.layout.capacity,
@@ -374,6 +404,12 @@ fn Caches.slab_of(self, handle: Handle) -> read Slab? {
   serial = try slab.slots.get(handle.slot)
   if serial == handle.serial and serial <= max_serial { slab } else { none }
 }
+
+// These two are apart so that a claim can allow just their overflows, which would take centuries at
+// one call every nanosecond.
+pub inline fn next_serial(last: Serial) -> Serial { last + 1 }
+
+pub inline fn count_one(edit count: Int) { count += 1 }
 
 // Calls a constructor or a destructor on each object of a slab.
 fn visit_objects(edit memory: [u8], page: Page, layout: Layout, visit: fn(edit [u8])) {
@@ -463,6 +499,24 @@ pub spec fn Caches.start_of(self, handle: Handle) -> Int {
 
 pub spec fn Caches.end_of(self, handle: Handle) -> Int {
   @start_of(handle) + if @layout_at(handle.page) is some(layout) { layout.object_size } else { 0 }
+}
+
+// Whether a live object is inside its slab's block. The slab's own copy of the object size has to
+// give the same place as the layout does.
+pub spec fn Caches.lies_in_its_block(self, handle: Handle) -> Bool {
+  if @is_live(handle) {
+    @slab_at(handle.page) is some(slab)
+      and @start_of(handle) == slab.address(handle.page, handle.slot)
+      and @end_of(handle) == @start_of(handle) + slab.object_size
+      and handle.page * page_size <= @start_of(handle) < @end_of(handle)
+      and @end_of(handle) <= (handle.page + @pages.lent_size(handle.page)) * page_size
+      and @end_of(handle) <= @memory.size
+      and @start_of(handle) % alignment == 0
+  }
+}
+
+pub spec fn Caches.has_bytes_at(self, start: Int, bytes: [u8]) -> Bool {
+  0 <= start and start + bytes.size <= @memory.size and @memory[start..start + bytes.size] == bytes
 }
 
 spec fn Caches.layout_at(self, page: Page) -> Layout? {

@@ -39,6 +39,7 @@ pub type PagePool {
   claim every later in 0..@page_count {
     every page in 0..later { @block_size(later) == 0 or page + @block_size(page) <= later }
   }
+  claim @free_count <= @page_count
   claim @free_count == @free_sizes.sum() and @free_count + @lent_sizes.sum() == @page_count
 
   // Each free block is on its order's list, and the mask says which lists have any.

@@ -1,6 +1,8 @@
 // What happens when pages run short, and callbacks run in the middle of an allocation.
 
+import sim
 import slab { Allocator, CacheId, Handle, Kind, NotInUse, Occupancy, OutOfMemory, page_size }
+import tasks
 
 type Kernel {
   // The objects that each owner can spare.
@@ -142,4 +144,17 @@ test "a cache that a callback adds is asked in the next round" {
   kernel.spare["task"] = allocate_many(edit allocator, tasks, edit kernel, 2)
   _ = allocator.allocate(pipes, edit kernel)
   expect kernel.asked == ["pipe", "task", "pipe", "timer", "task"]
+}
+
+fn start_afresh(edit _kernel: Kernel, edit allocator: Allocator<Kernel>) {
+  allocator = Allocator.new(1)
+}
+
+test "a callback that throws the allocator away is a bug, and panics" {
+  sim.allow_panics(1)
+  expect tasks.isolated(() => {
+    var allocator = Allocator<Kernel>.new(1), kernel = Kernel {}
+    pipes = allocator.add_cache(Kind { name: "pipe", size: page_size, reclaim: start_afresh })
+    _ = allocate_many(edit allocator, pipes, edit kernel, 2)
+  }) fails tasks.StopReport { .. }
 }

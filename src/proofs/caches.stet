@@ -18,17 +18,8 @@ spec fn Caches.keeps_other_lists(self, before: Caches, page: Page) -> Bool {
   }
 }
 
-// A slab's own copy of the object size gives the same place as the layout does.
-proof fn object_is_in_its_block(caches: Caches, handle: Handle) {
-  claim if caches.is_live(handle) {
-    caches.slab_at(handle.page) is some(slab)
-      and caches.start_of(handle) == slab.address(handle.page, handle.slot)
-      and caches.end_of(handle) == caches.start_of(handle) + slab.object_size
-      and handle.page * page_size <= caches.start_of(handle) < caches.end_of(handle)
-      and caches.end_of(handle) <= (handle.page + caches.pages.lent_size(handle.page)) * page_size
-      and caches.end_of(handle) <= caches.memory.size
-      and caches.start_of(handle) % alignment == 0
-  }
+pub proof fn object_is_in_its_block(caches: Caches, handle: Handle) {
+  claim caches.lies_in_its_block(handle)
 
   lent_blocks_are_apart(caches.pages, handle.page, handle.page)
   if caches.is_live(handle) and caches.layout_at(handle.page) is some(layout) {
@@ -115,4 +106,10 @@ proof fn empty_slabs_are_listed(caches: Caches, id: CacheId) {
   prove if caches.caches.get(id.index) is some(cache) and cache.lists.has_empty() {
     caches.occupancy(id, cache.lists.first_empty) == :empty
   }
+}
+
+pub proof fn live_count_is_bounded(caches: Caches) {
+  claim 0 <= caches.live_count <= max_capacity * caches.pages.page_count
+
+  prove every count in caches.counts { 0 <= count <= max_capacity }
 }
