@@ -55,7 +55,9 @@ pub unique type Allocator<Kernel> {
   is_reclaiming: Bool,
 }
   claim @owners.size == @caches.count()
-  claim every index, owner in @owners { owner.cache.index == index }
+  claim every index, owner in @owners {
+    owner.cache.index == index and owner.kind.size == @caches.object_size(owner.cache)
+  }
 
 type Owner<Kernel> { cache: CacheId, kind: Kind<Kernel> }
 
@@ -82,7 +84,10 @@ pub fn Allocator.new(page_count: PageCount) -> Allocator<Kernel> {
 // Adds a cache, which takes no pages until its first allocation. Use the id that it returns, and
 // that cache's handles, only with this allocator.
 pub fn Allocator.add_cache(edit self, take kind: Kind<Kernel>) -> CacheId fails ObjectTooLarge {
-  claim if succeeds { @has_cache(result) }
+  claim if succeeds {
+    @has_cache(result) and @caches.object_size(result) == kind.size
+  }
+
   claim @caches.has_same_objects(old @caches)
   claim never panics except [PageLists.add_list]
 
@@ -101,6 +106,7 @@ pub inline fn Allocator.allocate(edit self, cache: CacheId, edit kernel: Kernel)
     fails OutOfMemory {
   require @caches.has(cache)
   claim if succeeds { @is_live(result) }
+  claim if succeeds { @bytes(result)?.size == @caches.object_size(cache) }
   claim if (old self).caches.has_free_object(cache) { succeeds }
   claim if fails { @caches.is_exhausted(cache) }
 
@@ -115,7 +121,9 @@ pub inline fn Allocator.allocate(edit self, cache: CacheId, edit kernel: Kernel)
   }
 
   if not @caches.has_room(cache) { @make_room(cache, edit kernel) }
-  @caches.allocate(cache)
+  handle = @caches.allocate(cache)
+  proof bytes_follow_the_layout(@caches, handle)
+  handle
 }
 
 // Returns an object to its cache. Put it back in its constructed state first, because its next user
@@ -183,6 +191,10 @@ pub fn Allocator.slabs(self, cache: CacheId, list: Occupancy) -> List<Int> {
   require @caches.has(cache)
   claim every page: Page {
     result.has(Int(page)) == (@caches.occupancy(cache, page) == list)
+  }
+
+  claim every j in 0..result.size {
+    every i in 0..j { result[i] != result[j] }
   }
 
   claim never panics

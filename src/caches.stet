@@ -126,7 +126,13 @@ pub type Caches {
   // Making or releasing a slab doesn't change which objects are in use.
   claim every pub method except [bytes, allocate, free] { @has_same_objects(old self) }
 
+  // A cache stays, with the layout that it was given.
   claim every pub method except [bytes, add] { @count() == (old self).count() }
+  claim every pub method except [bytes] {
+    every id: CacheId {
+      not (old self).has(id) or @layout_of(id) == (old self).layout_of(id)
+    }
+  }
 
   // Slabs come and go only in the two methods that construct and destroy their objects.
   claim every pub method except [bytes, make_slab, release_slab] {
@@ -155,6 +161,7 @@ pub fn Caches.new(page_count: PageCount) -> Caches {
 
 pub fn Caches.add(edit self, layout: Layout) -> CacheId {
   claim result.index == (old self).count() and @count() == (old self).count() + 1
+  claim @layout_of(result) == layout
 
   @caches.push(Cache { layout, lists: SlabLists.new(edit @slabs, Slab.blank()) })
   CacheId { index: u32(@caches.size - 1) }
@@ -193,6 +200,7 @@ pub fn Caches.may_grow(self, id: CacheId) -> Bool {
 pub inline fn Caches.allocate(edit self, id: CacheId) -> Handle {
   proved require @has(id) and @has_free_object(id)
   claim @is_live(result) and not (old self).is_live(result)
+  claim @end_of(result) - @start_of(result) == @object_size(id)
   claim every other: Handle {
     result == other or @is_live(other) == (old self).is_live(other)
   }
@@ -481,6 +489,8 @@ pub spec fn Caches.starts_slab(self, page: Page) -> Bool { @slab_at(page) is not
 pub spec fn Caches.has_block_for(self, id: CacheId) -> Bool {
   @layout_of(id) is some(layout) and @pages.has_block(layout.order)
 }
+
+pub spec fn Caches.object_size(self, id: CacheId) -> Int { @layout_of(id)?.object_size else 0 }
 
 spec fn Caches.layout_of(self, id: CacheId) -> Layout? {
   cache = try @caches.get(id.index)
