@@ -1,0 +1,42 @@
+#!/bin/sh
+# An ordinary operation has to take about as many instructions with a thousand caches, or thousands
+# of slabs, as with one cache and a dozen objects. Unlike a time, that count doesn't depend on cache
+# misses or on how busy the machine is, so the limit can be tight.
+set -e
+
+if ! command -v valgrind > /dev/null; then
+  echo "it needs valgrind to count instructions" > "$SKIP_FILE"
+  exit 0
+fi
+
+stet build bench/churn.stet -o tmp/churn
+
+# Prints how many operations a run did, and how many instructions it took.
+count() {
+  valgrind --tool=callgrind --callgrind-out-file=tmp/churn.counts --quiet tmp/churn "$@"
+  awk '$1 == "summary:" { print $2 }' tmp/churn.counts
+}
+
+# A run with no operations shows what the setup takes.
+per_operation() {
+  set -- $(count "$@" 0) $(count "$@" 1000000)
+  test $# = 4
+  echo $((($4 - $2) / $3))
+}
+
+# The arguments are the object size, and the numbers of caches and objects in the large run.
+check() {
+  few=$(per_operation "$1" 1 12)
+  many=$(per_operation "$@")
+  echo "size $1: $few instructions with 12 objects, and $many with $3 in $2 caches"
+  test "$few" -gt 0
+  test $((4 * many)) -le $((5 * few))
+}
+
+# These slabs hold 1, 4 and 512 objects.
+check 4096 1 15000
+check 4096 1000 15000
+check 1024 1 60000
+check 1024 1000 60000
+check 8 1 250000
+check 8 1000 250000
