@@ -24,12 +24,15 @@ per_operation() {
   echo $((($4 - $2) / $3))
 }
 
-# The arguments are the object size, and the numbers of caches and objects in the large run.
+# In slabs of one object there's nothing to search, and every free moves a slab.
+few=$(per_operation 4096 1 12)
+echo "$few instructions with 12 objects"
+test "$few" -gt 0
+
+# The arguments are the object size, and the numbers of caches and objects.
 check() {
-  few=$(per_operation "$1" 1 12)
   many=$(per_operation "$@")
-  echo "size $1: $few instructions with 12 objects, and $many with $3 in $2 caches"
-  test "$few" -gt 0
+  echo "$many instructions with $3 objects of size $1 in $2 caches"
   test $((4 * many)) -le $((5 * few))
 }
 
