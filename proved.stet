@@ -3,7 +3,7 @@
 import ./slab { Allocator, CacheId, Handle, Kind, live_objects_never_overlap }
 import ./src/caches
 
-// Writing to one object changes no other.
+// A write lands in the object that it's meant for, and changes no other.
 pub fn write_byte(
   edit allocator: Allocator<Int>,
   handle: Handle,
@@ -11,6 +11,7 @@ pub fn write_byte(
   byte: u8,
   other: Handle,
 ) {
+  claim if allocator.bytes(handle) is some(bytes) { bytes.get(at) == byte }
   claim if other != handle { allocator.bytes(other) == (old allocator).bytes(other) }
 
   proof if other != handle and allocator.is_live(handle) and allocator.is_live(other) {

@@ -120,10 +120,19 @@ pub inline fn Allocator.allocate(edit self, cache: CacheId, edit kernel: Kernel)
       }
   }
 
-  if not @caches.has_room(cache) { @make_room(cache, edit kernel) }
-  handle = @caches.allocate(cache)
-  proof bytes_follow_the_layout(@caches, handle)
-  handle
+  // This goes round at most twice. As a loop, it puts only one copy of the usual case in a caller.
+  loop {
+    invariant @caches.has(cache)
+    invariant identical(@caches, old @caches) or not (old self).caches.has_free_object(cache)
+    decreases Int(not @caches.has_free_object(cache))
+
+    if @caches.allocate(cache) is some(handle) {
+      proof bytes_follow_the_layout(@caches, handle)
+      return handle
+    }
+
+    @make_room(cache, edit kernel)
+  }
 }
 
 // Returns an object to its cache. Put it back in its constructed state first, because its next user

@@ -171,7 +171,7 @@ pub fn Caches.has(self, id: CacheId) -> Bool { id.index < @caches.size }
 
 // Whether a cache has a slab on its partial list or its empty list.
 pub fn Caches.has_room(self, id: CacheId) -> Bool {
-  proved require @has(id)
+  require @has(id)
   claim result == @has_free_object(id)
 
   lists = @caches[id.index].lists
@@ -183,7 +183,7 @@ pub fn Caches.has_room(self, id: CacheId) -> Bool {
 // Whether there's a free block for one of the cache's slabs, or any empty slab to release. In a
 // full pool there seldom is, and this is much cheaper than trying.
 pub fn Caches.may_grow(self, id: CacheId) -> Bool {
-  proved require @has(id)
+  require @has(id)
   claim result or not (@has_block_for(id) or @has_empty_slab())
 
   prove every other: CacheId {
@@ -196,23 +196,32 @@ pub fn Caches.may_grow(self, id: CacheId) -> Bool {
   @pages.has_block(@caches[id.index].layout.order) or @caches.any(cache => cache.lists.has_empty())
 }
 
-// Takes a free object from a partial slab, or else from an empty one.
-pub inline fn Caches.allocate(edit self, id: CacheId) -> Handle {
-  proved require @has(id) and @has_free_object(id)
-  claim @is_live(result) and not (old self).is_live(result)
-  claim @end_of(result) - @start_of(result) == @object_size(id)
+// Takes a free object from a partial slab, or else from an empty one. Returns none if there's none.
+pub inline fn Caches.allocate(edit self, id: CacheId) -> Handle? {
+  require @has(id)
+  claim (result is not none) == (old self).has_free_object(id)
+  claim if result is some(handle) {
+    @is_live(handle)
+      and not (old self).is_live(handle)
+      and @end_of(handle) - @start_of(handle) == @object_size(id)
+  }
+
   claim every other: Handle {
     result == other or @is_live(other) == (old self).is_live(other)
   }
 
-  claim (old self).occupancy(id, result.page)
-    == if (old self).has_slab(id, :partial) { Occupancy.partial } else { Occupancy.empty }
+  // Partial slabs are used first.
+  claim if result is some(handle) {
+    (old self).occupancy(id, handle.page)
+      == if (old self).has_slab(id, :partial) { Occupancy.partial } else { Occupancy.empty }
+  }
 
   claim @memory == old @memory
   claim never panics except [next_serial]
   claim terminates
   claim never allocates
 
+  if not @has_room(id) { return none }
   proof listed_by_occupancy(self, id)
   proof live_count_is_bounded(self)
   edit lists = @caches[id.index].lists
@@ -270,7 +279,7 @@ pub inline fn Caches.free(edit self, handle: Handle) fails NotInUse {
 // Makes an empty slab out of free pages, and constructs each of its objects. Returns false if
 // there's no free block that's large enough.
 pub fn Caches.make_slab(edit self, id: CacheId, construct: fn(edit [u8])) -> Bool {
-  proved require @has(id)
+  require @has(id)
   claim result == (old self).has_block_for(id)
   claim if result { @has_slab(id, :empty) } else { identical(self, old self) }
 
@@ -310,7 +319,7 @@ pub fn Caches.make_slab(edit self, id: CacheId, construct: fn(edit [u8])) -> Boo
 // Destroys each object of one of the cache's empty slabs, and frees that slab's pages. Returns
 // false if the cache has no empty slab.
 pub fn Caches.release_slab(edit self, id: CacheId, destroy: fn(edit [u8])) -> Bool {
-  proved require @has(id)
+  require @has(id)
   claim result == (old self).has_slab(id, :empty)
   claim if result { @pages.free_count > old @pages.free_count } else { identical(self, old self) }
   claim @pages.page_count == old @pages.page_count
@@ -370,7 +379,7 @@ pub fn Caches.bytes(self, handle: Handle) -> edit [u8]? {
 
 // Returns the first page of each slab on one of a cache's lists.
 pub fn Caches.slabs_on(self, id: CacheId, occupancy: Occupancy) -> List<Page> {
-  proved require @has(id)
+  require @has(id)
   claim every page: Page { result.has(page) == (@occupancy(id, page) == occupancy) }
   claim every j in 0..result.size {
     every i in 0..j { result[i] != result[j] }
@@ -382,7 +391,7 @@ pub fn Caches.slabs_on(self, id: CacheId, occupancy: Occupancy) -> List<Page> {
 
 // This walks the cache's lists, so that allocating and freeing have fewer counts to keep.
 pub fn Caches.stats(self, id: CacheId) -> Stats {
-  proved require @has(id)
+  require @has(id)
 
   cache = @caches[id.index]
   full = @slabs_on(id, :full)

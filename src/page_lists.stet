@@ -57,7 +57,10 @@ pub type PageLists<Record> { nodes: List<Node<Record>>, places: ProofOnly<List<P
 // With room for this many heads from the start, adding a list seldom has to move the nodes.
 const usual_list_count = 32
 
-pub fn PageLists.new<Record: Copy + Owned>(page_count: Size, blank: Record) -> PageLists<Record> {
+internal fn PageLists.new<Record: Copy + Owned>(
+  page_count: Size,
+  blank: Record,
+) -> PageLists<Record> {
   proved require page_count <= 1 << 32
   claim result.size() == page_count
   claim every at: Position { result.list_of(at) == no_list }
@@ -92,7 +95,7 @@ pub fn PageLists.has(self, position: Position) -> Bool { position < @nodes.size 
 
 pub fn PageLists.record(self, position: Position) -> edit Record { @nodes[position].record }
 
-pub fn PageLists.first(self, list: ListId) -> Page? {
+internal fn PageLists.first(self, list: ListId) -> Page? {
   spec head = u32(list)
 
   proved require @is_head(head)
@@ -105,14 +108,14 @@ pub fn PageLists.first(self, list: ListId) -> Page? {
 
 pub fn PageLists.after(self, position: Position) -> Position { @nodes[position].next }
 
-pub fn PageLists.push_front(edit self, list: ListId, page: Page) {
+internal fn PageLists.push_front(edit self, list: ListId, page: Page) {
   proved require @is_head(u32(list)) and @is_unlisted(page)
   claim @has_moved(old self, page, u32(list))
 
   @insert_before(@after(u32(list)), page)
 }
 
-pub fn PageLists.insert_before(edit self, next: Position, page: Page) {
+internal fn PageLists.insert_before(edit self, next: Position, page: Page) {
   proved require @list_of(next) != no_list and @is_unlisted(page)
   claim @has_moved(old self, page, (old self).list_of(next))
 
@@ -133,7 +136,7 @@ pub fn PageLists.insert_before(edit self, next: Position, page: Page) {
 }
 
 // Takes a page off the list that it's on.
-pub fn PageLists.remove(edit self, page: Page) {
+internal fn PageLists.remove(edit self, page: Page) {
   proved require @list_of(page) != no_list and not @is_head(page)
   claim @has_moved(old self, page, no_list)
   claim every at in 0..@size() { at == page or @rank(at) == (old self).rank(at) }
@@ -146,7 +149,7 @@ pub fn PageLists.remove(edit self, page: Page) {
 }
 
 // Returns the pages from one position up to, but not including, a later one in the same list.
-pub fn PageLists.span(self, start: Position, end: Position) -> List<Page> {
+internal fn PageLists.span(self, start: Position, end: Position) -> List<Page> {
   proved require @list_of(start) != no_list and @list_of(end) == @list_of(start)
   proved require @rank(start) <= @rank(end)
   claim @spans(result, start, end)

@@ -143,7 +143,7 @@ pub fn PagePool.take_block(edit self, order: Order) -> Page? {
 }
 
 // Frees a block that `take_block` returned for this order.
-pub fn PagePool.give_back(edit self, first_page: Page, order: Order) {
+internal fn PagePool.give_back(edit self, first_page: Page, order: Order) {
   proved require @lent_size(first_page) == 1 << order
   claim @has_lent(old self, first_page, 0)
   claim never panics

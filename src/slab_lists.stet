@@ -33,7 +33,7 @@ pub fn SlabLists.has_empty(self) -> Bool { @first_empty != @head }
 pub fn SlabLists.current(self) -> Page { @first_with_room }
 
 // Call this once an object has been taken from the current slab.
-pub inline fn SlabLists.note_allocation<Slab>(
+internal inline fn SlabLists.note_allocation<Slab>(
   edit self,
   slabs: PageLists<Slab>,
   is_full_now: Bool,
@@ -59,7 +59,11 @@ pub inline fn SlabLists.note_allocation<Slab>(
 }
 
 // Moves a slab from the full list to the front of the partial list.
-pub inline fn SlabLists.move_to_partial<Slab>(edit self, edit slabs: PageLists<Slab>, page: Page) {
+internal inline fn SlabLists.move_to_partial<Slab>(
+  edit self,
+  edit slabs: PageLists<Slab>,
+  page: Page,
+) {
   proved require @fits(slabs) and @find(slabs, page) == :full
   claim @has_moved(slabs, old self, old slabs, page, :partial)
 
@@ -69,7 +73,7 @@ pub inline fn SlabLists.move_to_partial<Slab>(edit self, edit slabs: PageLists<S
 }
 
 // Moves a slab from the full list or the partial list to the front of the empty list.
-pub fn SlabLists.move_to_empty<Slab>(edit self, edit slabs: PageLists<Slab>, page: Page) {
+internal fn SlabLists.move_to_empty<Slab>(edit self, edit slabs: PageLists<Slab>, page: Page) {
   proved require @fits(slabs) and @find(slabs, page) is not none
   claim @has_moved(slabs, old self, old slabs, page, :empty)
 
@@ -78,7 +82,7 @@ pub fn SlabLists.move_to_empty<Slab>(edit self, edit slabs: PageLists<Slab>, pag
 }
 
 // Puts a slab that's on no list at the front of the empty list.
-pub fn SlabLists.push_empty<Slab>(edit self, edit slabs: PageLists<Slab>, page: Page) {
+internal fn SlabLists.push_empty<Slab>(edit self, edit slabs: PageLists<Slab>, page: Page) {
   proved require @fits(slabs) and slabs.is_unlisted(page)
   claim @has_moved(slabs, old self, old slabs, page, :empty)
 
@@ -88,7 +92,7 @@ pub fn SlabLists.push_empty<Slab>(edit self, edit slabs: PageLists<Slab>, page: 
 }
 
 // Takes the slab at the front of the empty list off it.
-pub fn SlabLists.pop_empty<Slab>(edit self, edit slabs: PageLists<Slab>) -> Page? {
+internal fn SlabLists.pop_empty<Slab>(edit self, edit slabs: PageLists<Slab>) -> Page? {
   proved require @fits(slabs)
   claim (result is not none) == (old self).has_empty()
   claim if result is some(page) {
@@ -105,7 +109,7 @@ pub fn SlabLists.pop_empty<Slab>(edit self, edit slabs: PageLists<Slab>) -> Page
 }
 
 // Returns one list's slabs, from front to back.
-pub fn SlabLists.pages<Slab>(self, slabs: PageLists<Slab>, list: Occupancy) -> List<Page> {
+internal fn SlabLists.pages<Slab>(self, slabs: PageLists<Slab>, list: Occupancy) -> List<Page> {
   proved require @fits(slabs)
   claim every page: Page { result.has(page) == (@find(slabs, page) == list) }
   claim every j in 0..result.size {

@@ -64,7 +64,7 @@ pub fn Slab.new(cache: u32, layout: Layout) -> Slab {
 }
 
 // Takes the slot that was freed last, and marks it with a serial.
-pub inline fn Slab.take_slot(edit self, serial: Serial) -> u16 {
+internal inline fn Slab.take_slot(edit self, serial: Serial) -> u16 {
   proved require not @is_full()
   claim result < @slots.size and (old @slots)[result] > max_serial
   claim @slots == (old @slots).with_item_at(result, serial) and @in_use == old @in_use + 1
@@ -76,7 +76,7 @@ pub inline fn Slab.take_slot(edit self, serial: Serial) -> u16 {
   slot
 }
 
-pub inline fn Slab.free_slot(edit self, slot: u32) {
+internal inline fn Slab.free_slot(edit self, slot: u32) {
   proved require slot < @slots.size and @slots[slot] <= max_serial
   claim @slots == (old @slots).with_item_at(slot, free_word(old @first_free))
   claim @slots[slot] > max_serial and @in_use == old @in_use - 1
