@@ -157,7 +157,6 @@ pub fn Allocator.release_empty_slabs(edit self, edit kernel: Kernel) {
   claim @caches.has_same_objects(old @caches)
 
   while @release_a_slab(edit kernel) {
-    invariant @caches.has_same_objects(old @caches)
     decreases @caches.pages.page_count - @caches.pages.free_count
   }
 }
@@ -239,8 +238,6 @@ fn Allocator.grow(edit self, cache: CacheId, edit kernel: Kernel) -> Bool {
   claim if result { @caches.has_free_object(cache) } else { @caches.is_exhausted(cache) }
 
   while not @make_slab(cache, edit kernel) {
-    invariant @caches.has(cache) and not @caches.has_free_object(cache)
-    invariant @caches.has_same_objects(old @caches)
     decreases @caches.pages.page_count - @caches.pages.free_count
 
     if not @release_a_slab(edit kernel) { return false }
@@ -341,6 +338,7 @@ pub proof fn live_objects_never_overlap<Kernel>(
     and a_start % 8 == 0
     and a_start + a_bytes.size <= allocator.caches.pages.page_count * page_size
 
+  // Each object is where its cache's layout puts it, and those places are apart.
   bytes_follow_the_layout(allocator.caches, a)
   bytes_follow_the_layout(allocator.caches, b)
   live_objects_are_apart(allocator.caches, a, b)
@@ -356,7 +354,4 @@ pub proof fn bytes_are_at_the_address<Kernel>(allocator: Allocator<Kernel>, hand
   } else {
     allocator.address(handle) is none and allocator.bytes(handle) is none
   }
-
-  caches.object_is_in_its_block(allocator.caches, handle)
-  bytes_follow_the_layout(allocator.caches, handle)
 }

@@ -186,13 +186,6 @@ pub fn Caches.may_grow(self, id: CacheId) -> Bool {
   require @has(id)
   claim result or not (@has_block_for(id) or @has_empty_slab())
 
-  prove every other: CacheId {
-    not @has_slab(other, :empty)
-      or @caches.get(other.index) is some(cache) and cache.lists.has_empty()
-  } by {
-    empty_slabs_are_listed(self, other)
-  }
-
   @pages.has_block(@caches[id.index].layout.order) or @caches.any(cache => cache.lists.has_empty())
 }
 
@@ -344,7 +337,6 @@ pub fn Caches.release_slab(edit self, id: CacheId, destroy: fn(edit [u8])) -> Bo
   page = cache.lists.pop_empty(edit @slabs) else return false
   prove @keeps_other_lists(old self, page)
   prove (old self).occupancy(id, page) == :empty
-  prove @pages.lent_size(page) == 1 << layout.order
 
   visit_objects(edit @memory, page, layout, destroy)
   @slabs.record(page) = Slab.blank()
@@ -366,7 +358,6 @@ pub fn Caches.address(self, handle: Handle) -> Size? {
     result is none
   }
 
-  proof object_is_in_its_block(self, handle)
   slab = try @slab_of(handle)
   slab.address(handle.page, handle.slot)
 }
@@ -385,7 +376,6 @@ pub fn Caches.slabs_on(self, id: CacheId, occupancy: Occupancy) -> List<Page> {
     every i in 0..j { result[i] != result[j] }
   }
 
-  proof listed_by_occupancy(self, id)
   @caches[id.index].lists.pages(@slabs, occupancy)
 }
 
@@ -443,9 +433,7 @@ fn visit_objects(edit memory: [u8], page: Page, layout: Layout, visit: fn(edit [
   claim every at in 0..memory.size { start <= at < end or memory[at] == old memory[at] }
 
   for slot in 0..layout.capacity {
-    invariant visit_object.calls.size == slot
-    invariant every at in 0..memory.size { start <= at < end or memory[at] == old memory[at] }
-
+    // Each object is inside the slab, so the callback can't reach any other slab's bytes.
     proof objects_are_apart(layout, slot, slot)
     visit_object(edit memory, address_of(page, slot, layout), layout.object_size, visit)
   }

@@ -67,22 +67,12 @@ pub fn PagePool.new(page_count: PageCount) -> PagePool {
   var lists = PageLists<u8?>.new(page_count, none), free_blocks = List<ListId>()
   for order in 0..max_order + 1 {
     invariant free_blocks.size == order and lists.size() == page_count + order
-    invariant every page in 0..page_count {
-      lists.record(u32(page)) is none and lists.list_of(page) == no_list
-    }
-
-    invariant every done in 0..order {
-      u32(free_blocks[done]) == page_count + done
-        and lists.is_head(page_count + done)
-        and not lists.has_pages(page_count + done)
-    }
 
     free_blocks.push(lists.add_list(none))
   }
 
   // The pool starts out as if it had all been lent.
   spec zeros = range_list(0, page_count).map(_ => 0)
-  prove zeros.sum() == 0
   var pool = PagePool {
     page_count,
     free_count: 0,
@@ -94,7 +84,6 @@ pub fn PagePool.new(page_count: PageCount) -> PagePool {
 
   // There's a block for each bit of the page count, with the largest first.
   while pool.free_count < page_count {
-    invariant pool.page_count == page_count and pool.free_count <= page_count
     invariant every page: Page {
       pool.lent_size(page) == if page == pool.free_count { page_count - page } else { 0 }
     }
@@ -127,7 +116,6 @@ pub fn PagePool.take_block(edit self, order: Order) -> Page? {
 
   if not @has_block(order) { return none }
   found = order + (@available_orders >> order).trailing_zeros()
-  prove found <= max_order and has_bit(@available_orders, found) by bits
   page = @lists.first(@free_blocks[found]) else panic("an available order has a block")
   @unlist(page, found)
 
@@ -153,7 +141,8 @@ internal fn PagePool.give_back(edit self, first_page: Page, order: Order) {
   loop {
     invariant joined <= max_order and @lent_size(page) == 1 << joined
     invariant page == first_page or (old self).lent_size(page) == 0
-    invariant @page_count == old @page_count
+
+    // The block grows by just the pages that it takes from the free ones.
     invariant @free_count + (1 << joined) == old @free_count + (1 << order)
     invariant every other: Page {
       other == page

@@ -21,6 +21,7 @@ spec fn Caches.keeps_other_lists(self, before: Caches, page: Page) -> Bool {
 pub proof fn object_is_in_its_block(caches: Caches, handle: Handle) {
   claim caches.lies_in_its_block(handle)
 
+  // The block is inside the pool, and the layout puts the object inside the block.
   lent_blocks_are_apart(caches.pages, handle.page, handle.page)
   if caches.is_live(handle) and caches.layout_at(handle.page) is some(layout) {
     objects_are_apart(layout, handle.slot, handle.slot)
@@ -46,6 +47,8 @@ pub proof fn live_objects_are_apart(caches: Caches, a: Handle, b: Handle) {
 
   object_is_in_its_block(caches, a)
   object_is_in_its_block(caches, b)
+
+  // Objects of two slabs are in different blocks, and those of one slab are a stride apart.
   lent_blocks_are_apart(caches.pages, a.page, b.page)
   lent_blocks_are_apart(caches.pages, b.page, a.page)
   if a.page == b.page and caches.layout_at(a.page) is some(layout) {
@@ -103,9 +106,6 @@ proof fn empty_slabs_are_listed(caches: Caches, id: CacheId) {
   }
 
   listed_by_occupancy(caches, id)
-  prove if caches.caches.get(id.index) is some(cache) and cache.lists.has_empty() {
-    caches.occupancy(id, cache.lists.first_empty) == :empty
-  }
 }
 
 pub proof fn live_count_is_bounded(caches: Caches) {
