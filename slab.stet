@@ -5,6 +5,7 @@
 
 pub module
 
+import cost
 import ./src/caches {
   Caches, bytes_follow_the_layout, live_count_is_bounded, live_objects_are_apart,
 }
@@ -120,6 +121,11 @@ pub inline fn Allocator.allocate(edit self, cache: CacheId, edit kernel: Kernel)
       }
   }
 
+  // With a free object, all it does is take one, which takes constant time.
+  claim if (old self).caches.has_free_object(cache) {
+    Caches.allocate.calls.size == 1 and Allocator.make_room never called
+  }
+
   // This goes round at most twice. As a loop, it puts only one copy of the usual case in a caller.
   loop {
     invariant @caches.has(cache)
@@ -146,6 +152,7 @@ pub fn Allocator.free(edit self, handle: Handle) fails NotInUse {
 
   claim @caches.keeps_objects(old @caches)
   claim never panics
+  claim cost.steps() <= 1
 
   @caches.free(handle)
 }

@@ -6,6 +6,7 @@
 
 part proofs/caches
 
+import cost
 import ./layout { Layout, Span, alignment, max_capacity, objects_are_apart, page_size }
 import ./page_lists { Page, PageLists, no_list }
 import ./page_pool { PageCount, PagePool, lent_blocks_are_apart }
@@ -211,8 +212,8 @@ pub inline fn Caches.allocate(edit self, id: CacheId) -> Handle? {
 
   claim @memory == old @memory
   claim never panics except [next_serial]
-  claim terminates
   claim never allocates
+  claim cost.steps() <= 1
 
   if not @has_room(id) { return none }
   proof listed_by_occupancy(self, id)
@@ -251,8 +252,8 @@ pub inline fn Caches.free(edit self, handle: Handle) fails NotInUse {
 
   claim @memory == old @memory
   claim never panics
-  claim terminates
   claim never allocates
+  claim cost.steps() <= 1
 
   proof live_count_is_bounded(self)
   if not @is_live(handle) { fail NotInUse {} }
@@ -262,6 +263,10 @@ pub inline fn Caches.free(edit self, handle: Handle) fails NotInUse {
   @live_count -= 1
   slab.free_slot(handle.slot)
   @counts = proof_only(@counts.with_item_at(handle.page, slab.in_use))
+
+  // Only this slab has changed so far, so it's the only one that may be on the wrong list.
+  prove @keeps_other_lists(old self, handle.page)
+  prove @keeps_other_slabs(old self, handle.page)
   if slab.in_use == 0 {
     @caches[slab.cache].lists.move_to_empty(edit @slabs, handle.page)
   } else if was_full {
