@@ -169,7 +169,11 @@ pub fn Allocator.release_empty_slabs(edit self, edit kernel: Kernel) {
 }
 
 // Whether a handle's object is still in use.
-pub fn Allocator.is_live(self, handle: Handle) -> Bool { @caches.is_live(handle) }
+pub fn Allocator.is_live(self, handle: Handle) -> Bool {
+  claim never panics
+
+  @caches.is_live(handle)
+}
 
 // Returns the object itself and not a copy, so `edit task = allocator.bytes(handle) else …` can
 // change it. Returns none once the object has been freed.

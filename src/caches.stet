@@ -30,6 +30,9 @@ pub const handle_size = 16
 // Writes the handle at an offset, so that one object can refer to another.
 pub fn Handle.store(self, edit object: [u8], at: Size) {
   require at + handle_size <= object.size
+  claim Handle.load(object, at) == self
+  claim every i in 0..object.size { at <= i < at + handle_size or object[i] == old object[i] }
+  claim never panics
 
   object.store_le32(at, @page)
   object.store_le32(at + 4, @slot)
@@ -40,6 +43,7 @@ pub fn Handle.store(self, edit object: [u8], at: Size) {
 // so zeroed bytes give one that's never live, like a null pointer.
 pub fn Handle.load(object: [u8], at: Size) -> Handle {
   require at + handle_size <= object.size
+  claim never panics
 
   Handle {
     page: object.load_le32(at),
