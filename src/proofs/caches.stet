@@ -21,9 +21,10 @@ spec fn Caches.keeps_other_lists(self, before: Caches, page: Page) -> Bool {
 pub proof fn object_is_in_its_block(caches: Caches, handle: Handle) {
   claim caches.lies_in_its_block(handle)
 
-  // The block is inside the pool, and the layout puts the object inside the block.
+  // The block is inside the pool.
   lent_blocks_are_apart(caches.pages, handle.page, handle.page)
   if caches.is_live(handle) and caches.layout_at(handle.page) is some(layout) {
+    // The layout puts the object inside the block.
     objects_are_apart(layout, handle.slot, handle.slot)
   }
 }
