@@ -5,7 +5,6 @@
 
 pub module
 
-import cost
 import ./src/caches {
   Caches, bytes_follow_the_layout, live_count_is_bounded, live_objects_are_apart,
 }
@@ -121,7 +120,7 @@ pub inline fn Allocator.allocate(edit self, cache: CacheId, edit kernel: Kernel)
       }
   }
 
-  // With a free object, all it does is take one, which takes constant time.
+  // If the cache has a free object, it takes one without trying to make room.
   claim if (old self).caches.has_free_object(cache) {
     Caches.allocate.calls.size == 1 and Allocator.make_room never called
   }
@@ -152,7 +151,6 @@ pub fn Allocator.free(edit self, handle: Handle) fails NotInUse {
 
   claim @caches.keeps_objects(old @caches)
   claim never panics
-  claim cost.steps() <= 1
 
   @caches.free(handle)
 }

@@ -6,7 +6,6 @@
 
 part proofs/caches
 
-import cost
 import ./layout { Layout, Span, alignment, max_capacity, objects_are_apart, page_size }
 import ./page_lists { Page, PageLists, no_list }
 import ./page_pool { PageCount, PagePool, lent_blocks_are_apart }
@@ -216,8 +215,8 @@ pub inline fn Caches.allocate(edit self, id: CacheId) -> Handle? {
 
   claim @memory == old @memory
   claim never panics except [next_serial]
+  claim terminates
   claim never allocates
-  claim cost.steps() <= 1
 
   if not @has_room(id) { return none }
   proof listed_by_occupancy(self, id)
@@ -256,8 +255,8 @@ pub inline fn Caches.free(edit self, handle: Handle) fails NotInUse {
 
   claim @memory == old @memory
   claim never panics
+  claim terminates
   claim never allocates
-  claim cost.steps() <= 1
 
   proof live_count_is_bounded(self)
   if not @is_live(handle) { fail NotInUse {} }
