@@ -130,6 +130,27 @@ test "a callback that allocates isn't called from inside itself, or forever" {
   expect lists(allocator, pipes) == [[], [], [0]] and allocator.live_count() == 1
 }
 
+// Reaps a task, and keeps a small record of how it ended.
+fn free_one_and_keep_a_record(edit kernel: Kernel, edit allocator: Allocator<Kernel>) {
+  free_one(edit kernel, edit allocator, "task")
+  records = kernel.scratch else panic("the test sets it")
+  _ = allocator.allocate(records, edit kernel) catch _ { panic("the records' slab has room") }
+}
+
+test "an owner is asked again if it allocates as many objects as it gives back" {
+  var allocator = Allocator<Kernel>.new(2), kernel = Kernel {}
+  records = allocator.add_cache(Kind { name: "record", size: 8 })
+  kind = Kind<Kernel> { name: "task", size: 1024, reclaim: free_one_and_keep_a_record }
+  tasks = allocator.add_cache(kind)
+  pipes = allocator.add_cache(Kind { name: "pipe", size: page_size })
+  kernel.scratch = records
+  _ = allocator.allocate(records, edit kernel)
+  kernel.spare["task"] = allocate_many(edit allocator, tasks, edit kernel, 4)
+
+  expect allocator.allocate(pipes, edit kernel) succeeds
+  expect kernel.asked.size == 4 and allocator.stats(records).objects_in_use == 5
+}
+
 fn free_one_and_add_a_cache(edit kernel: Kernel, edit allocator: Allocator<Kernel>) {
   free_one(edit kernel, edit allocator, "task")
   if kernel.scratch is none {
