@@ -1,0 +1,61 @@
+// An allocation is never refused while an owner still has an object to spare, however slowly the
+// owners give them back, and whatever else their callbacks do.
+
+import random
+import slab { Allocator, CacheId, Handle, Kind, page_size }
+
+const sizes = [200, 1024, 2500, page_size]
+
+// What a callback does besides giving one object back.
+type Chore = make_record(u8) | drop_record | release_empty_slabs
+
+type Kernel {
+  // Each owner works through its chores every time that it's asked.
+  chores: [List<Chore>; 4],
+  caches: List<CacheId> = [],
+  spare: [List<Handle>; 4] = [[], [], [], []],
+  records: List<Handle> = [],
+}
+
+fn reclaim(edit kernel: Kernel, edit allocator: Allocator<Kernel>, kind: Int) {
+  if kernel.spare[kind].pop() is some(handle) { expect allocator.free(handle) succeeds }
+  for chore in copy kernel.chores[kind] {
+    match chore {
+      :make_record(pick) => {
+        cache = kernel.caches[Int(pick) % sizes.size]
+        record = allocator.allocate(cache, edit kernel) catch _ { continue }
+        kernel.records.push(record)
+      }
+      :drop_record => if kernel.records.pop() is some(record) {
+        expect allocator.free(record) succeeds
+      }
+      :release_empty_slabs => allocator.release_empty_slabs(edit kernel)
+    }
+  }
+}
+
+type SmallPool = Int where 1 <= it <= 20
+
+test "an allocation is refused only when nobody has an object to spare" (
+  page_count: SmallPool,
+  chores: [List<Chore>; 4],
+  seed: u32,
+) {
+  var allocator = Allocator<Kernel>.new(page_count), kernel = Kernel { chores }
+  for kind, size in sizes {
+    cache = allocator.add_cache(Kind { name: "kind {kind}", size, reclaim: reclaim(_, _, kind) })
+    kernel.caches.push(cache)
+  }
+
+  var rng = random.new(seed)
+  for _ in 0..100 {
+    kind = rng.below(sizes.size)
+    handle = allocator.allocate(kernel.caches[kind], edit kernel) catch _ {
+      expect kernel.spare.all(handles => handles.is_empty())
+      continue
+    }
+
+    // The rest stay in use for good.
+    if rng.below(8) != 0 { kernel.spare[kind].push(handle) }
+  }
+}
