@@ -14,7 +14,8 @@
 4. A slab is released only when none of its objects is in use.
 5. Each object is constructed once, when its slab is made, and destroyed once, when it's released.
 6. An allocation fails only after the empty slabs have been released and the owners have been asked
-   to give objects back.
+   to give objects back. They're asked for as long as any of them gives back an object that's older
+   than the allocation, whatever their callbacks allocate meanwhile.
 7. Ordinary allocation and freeing take constant time.
 
 ## Other rules

@@ -6,7 +6,7 @@
 pub module
 
 import ./src/caches {
-  Caches, bytes_follow_the_layout, live_count_is_bounded, live_objects_are_apart,
+  Caches, bytes_follow_the_layout, live_count_is_bounded, live_objects_are_apart, serial_of,
 }
 import ./src/layout { Layout }
 import ./src/page_lists { Page, PageLists }
@@ -53,6 +53,9 @@ pub unique type Allocator<Kernel> {
   // Each cache with its kind, by the cache's index.
   owners: List<Owner<Kernel>>,
   is_reclaiming: Bool,
+
+  // The lowest serial that has been freed in this round of reclaim callbacks.
+  oldest_freed: u64 = u64.max_value(),
 }
   claim @owners.size == @caches.count()
   claim every index, owner in @owners {
@@ -153,6 +156,7 @@ pub fn Allocator.free(edit self, handle: Handle) fails NotInUse {
   claim never panics
 
   @caches.free(handle)
+  if @is_reclaiming { @oldest_freed = min(@oldest_freed, serial_of(handle)) }
 }
 
 // Releases every empty slab, which destroys its objects. Call this at shutdown, after the last
@@ -256,19 +260,27 @@ fn Allocator.grow(edit self, cache: CacheId, edit kernel: Kernel) -> Bool {
 }
 
 // Calls the reclaim callbacks in turn until the cache can supply an object. Its own goes first,
-// since one freed object is enough there, while another cache has to empty a whole slab. It gives
-// up after a round that leaves no fewer objects in use.
+// since one freed object is enough there, while another cache has to empty a whole slab.
+//
+// It gives up after a round that didn't help. A round helps if it frees an object that's older than
+// this allocation, or else leaves fewer objects in use. Freeing just any object isn't enough, since
+// a callback could free what it allocates forever.
 fn Allocator.reclaim(edit self, cache: CacheId, edit kernel: Kernel) -> Bool {
   proved require @caches.has(cache) and @caches.is_exhausted(cache)
   claim @caches.has(cache)
   claim if result { @caches.has_free_object(cache) } else { @caches.is_exhausted(cache) }
 
+  last_older_serial = @caches.last_serial
+
+  // At most this many of the older objects are still in use.
+  var older_count = @live_count()
   loop {
-    invariant @caches.has(cache) and @caches.is_exhausted(cache)
-    decreases @caches.live_count
+    invariant @caches.has(cache) and @caches.is_exhausted(cache) and older_count >= 0
+    decreases (older_count, @caches.live_count)
 
     proof live_count_is_bounded(@caches)
     live_before = @caches.live_count
+    @oldest_freed = u64.max_value()
     owner_count = @owners.size
     for turn in Int(cache.index)..Int(cache.index) + owner_count {
       invariant @owners.size >= owner_count and @caches.is_exhausted(cache)
@@ -280,7 +292,11 @@ fn Allocator.reclaim(edit self, cache: CacheId, edit kernel: Kernel) -> Bool {
       if @caches.may_grow(cache) and @grow(cache, edit kernel) { return true }
     }
 
-    if @caches.live_count >= live_before { return false }
+    if @oldest_freed <= last_older_serial and older_count > 0 {
+      older_count -= 1
+    } else if @caches.live_count >= live_before {
+      return false
+    }
   }
 }
 

@@ -23,6 +23,9 @@ pub type Handle { page: Page, slot: u32, serial: u64 }
 
 Handle is Equal
 
+// An older object has a lower serial. As a method, this would be open to the package's users.
+pub fn serial_of(handle: Handle) -> u64 { handle.serial }
+
 // How many bytes a handle takes when it's stored in an object.
 pub const handle_size = 16
 
@@ -86,7 +89,7 @@ pub type Caches {
 
   // For each page, the slab that starts there, if one does. A slab is known by its first page.
   slabs: PageLists<Slab>,
-  last_serial: Serial,
+  pub readonly last_serial: Serial,
 
   // For each page, how many objects its slab has in use.
   counts: ProofOnly<List<Int>>,

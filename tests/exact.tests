@@ -78,7 +78,7 @@ fn Kernel.perform(edit self, edit allocator: Allocator<Kernel>, action: Action) 
 
 data PlainSlab { page: Int, numbers: List<u8>, free_slots: List<Int> }
 data PlainCache { size: Int, order: Int, capacity: Int, lists: [List<PlainSlab>; 3] = [[], [], []] }
-data PlainObject { kind: Int, page: Int, slot: Int }
+data PlainObject { kind: Int, page: Int, slot: Int, is_older: Bool = false }
 
 type Plain {
   caches: List<PlainCache> = [],
@@ -163,15 +163,18 @@ fn Plain.find_object(edit self, kind: Int) -> PlainObject? {
 }
 
 fn Plain.reclaim_object(edit self, kind: Int) -> PlainObject? {
+  for edit object in @live { object.is_older = true }
   loop {
     live_before = @live.size
+    older_before = @live.count(object => object.is_older)
     for turn in 0..@caches.size {
       @story.push(:asked((kind + turn) % @caches.size))
       if @pending.pop() is some(action) { @perform(action) }
       if @find_object(kind) is some(object) { return object }
     }
 
-    if @live.size >= live_before { return none }
+    older_now = @live.count(object => object.is_older)
+    if older_now == older_before and @live.size >= live_before { return none }
   }
 }
 

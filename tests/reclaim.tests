@@ -125,8 +125,9 @@ test "a callback that allocates isn't called from inside itself, or forever" {
   kernel.scratch = pipes
   kernel.spare["pipe"] = allocate_many(edit allocator, pipes, edit kernel, 1)
 
+  // The first round frees the original pipe. The second only frees the callback's own.
   expect allocator.allocate(pipes, edit kernel) fails OutOfMemory { name: "pipe" }
-  expect kernel.asked == ["pipe"] and kernel.attempts == [true, false]
+  expect kernel.asked == ["pipe", "pipe"] and kernel.attempts == [true, false, true, false]
   expect lists(allocator, pipes) == [[], [], [0]] and allocator.live_count() == 1
 }
 
@@ -149,6 +150,26 @@ test "an owner is asked again if it allocates as many objects as it gives back" 
 
   expect allocator.allocate(pipes, edit kernel) succeeds
   expect kernel.asked.size == 4 and allocator.stats(records).objects_in_use == 5
+}
+
+// Trades the task that has a page to itself for three records, which can then be spared in turn.
+fn trade_task_for_records(edit kernel: Kernel, edit allocator: Allocator<Kernel>) {
+  task = kernel.spare["task"].pop() else return
+  records = kernel.scratch else panic("the test sets it")
+  allocator.free(task) catch _ { panic("a spare object is live") }
+  made = allocate_many(edit allocator, records, edit kernel, 3) catch _ { panic("a page is free") }
+  kernel.spare["record"] = made
+}
+
+test "the objects that a callback allocates can be given back in later rounds" {
+  var allocator = Allocator<Kernel>.new(1), kernel = Kernel {}
+  kind = Kind<Kernel> { name: "task", size: page_size, reclaim: trade_task_for_records }
+  tasks = allocator.add_cache(kind)
+  kernel.scratch = add(edit allocator, "record", 8)
+  kernel.spare["task"] = allocate_many(edit allocator, tasks, edit kernel, 1)
+
+  expect allocator.allocate(tasks, edit kernel) succeeds
+  expect kernel.asked == ["record", "record", "record"] and allocator.live_count() == 1
 }
 
 fn free_one_and_add_a_cache(edit kernel: Kernel, edit allocator: Allocator<Kernel>) {
