@@ -200,3 +200,18 @@ test "a callback that throws the allocator away is a bug, and panics" {
     _ = allocate_many(edit allocator, pipes, edit kernel, 2)
   }) fails tasks.StopReport { .. }
 }
+
+fn start_afresh_with_a_cache(edit _kernel: Kernel, edit allocator: Allocator<Kernel>) {
+  allocator = Allocator.new(1)
+  _ = add(edit allocator, "timer", 8) catch _ { panic("a timer fits") }
+}
+
+test "a callback that swaps the allocator for one with as many caches panics too" {
+  sim.allow_panics(1)
+  expect tasks.isolated(() => {
+    var allocator = Allocator<Kernel>.new(1), kernel = Kernel {}
+    kind = Kind<Kernel> { name: "pipe", size: page_size, reclaim: start_afresh_with_a_cache }
+    pipes = allocator.add_cache(kind)
+    _ = allocate_many(edit allocator, pipes, edit kernel, 2)
+  }) fails tasks.StopReport { .. }
+}
