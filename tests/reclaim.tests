@@ -215,3 +215,36 @@ test "a callback that swaps the allocator for one with as many caches panics too
     _ = allocate_many(edit allocator, pipes, edit kernel, 2)
   }) fails tasks.StopReport { .. }
 }
+
+type FewPages = Int where 1 <= it <= 4
+type UpToAPage = Int where 1 <= it <= page_size
+
+// The new allocator has a cache of each size, and as many of them have an object as will fit.
+fn rebuild(
+  edit kernel: Kernel,
+  edit allocator: Allocator<Kernel>,
+  page_count: FewPages,
+  sizes: List<UpToAPage>,
+) {
+  allocator = Allocator.new(page_count)
+  for size in sizes {
+    cache = allocator.add_cache(Kind { name: "any", size }) catch _ { panic("a page holds one") }
+    _ = allocator.allocate(cache, edit kernel) catch _ { continue }
+  }
+}
+
+test "a callback that replaces the allocator is a bug, and panics" (
+  page_count: FewPages,
+  sizes: List<UpToAPage>,
+  is_own_callback: Bool,
+) {
+  sim.allow_panics(1)
+  expect tasks.isolated(() => {
+    var allocator = Allocator<Kernel>.new(1), kernel = Kernel {}
+    pipes = add(edit allocator, "pipe", page_size)
+    kind = Kind<Kernel> { name: "task", size: page_size, reclaim: rebuild(_, _, page_count, sizes) }
+    tasks_cache = allocator.add_cache(kind)
+    _ = allocator.allocate(pipes, edit kernel)
+    _ = allocator.allocate(if is_own_callback { tasks_cache } else { pipes }, edit kernel)
+  }) fails tasks.StopReport { .. }
+}
