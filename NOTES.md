@@ -29,5 +29,4 @@
 - A handle that's loaded from zeroed bytes is never live.
 - A cache that a reclaim callback adds isn't asked until the next round.
 - A size below 1, a page count outside its range, or a cache's id that the allocator doesn't have is
-  the caller's bug, and panics. So does a reclaim callback that swaps the allocator for one with
-  fewer caches.
+  the caller's bug, and panics. So does a reclaim callback that replaces the allocator.

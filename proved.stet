@@ -44,7 +44,7 @@ pub fn allocate_never_panics(
   edit kernel: Kernel,
 ) -> Handle {
   proved require allocator.has_cache(cache)
-  claim never panics except [caches.next_serial, caches.count_one, slab.caches_are_gone]
+  claim never panics except [caches.next_serial, caches.count_one, slab.allocator_was_replaced]
   claim terminates
 
   allocator.allocate(cache, edit kernel)

@@ -39,7 +39,7 @@ pub data Kind<Kernel> {
 
   // Frees objects that their owner can spare, in the middle of an allocation that would otherwise
   // fail. A few at a time will do, since it's called again as long as that helps. It may use any of
-  // the allocator's methods.
+  // the allocator's methods, but mustn't replace the allocator.
   reclaim: fn(edit Kernel, edit Allocator<Kernel>) = spare_nothing,
 }
 
@@ -307,10 +307,12 @@ inline fn Allocator.ask_owner(edit self, index: Int, edit kernel: Kernel) {
   owner_count = @owners.size
   reclaim = @owners[index].kind.reclaim
   reclaim(edit kernel, edit self)
-  if @owners.size < owner_count { caches_are_gone() }
+
+  // Any other allocator would hand out the same handles again, and might not have this cache.
+  if not @is_reclaiming or @owners.size < owner_count { allocator_was_replaced() }
 }
 
-fn caches_are_gone() -> never { panic("a reclaim callback replaced the allocator") }
+fn allocator_was_replaced() -> never { panic("a reclaim callback replaced the allocator") }
 
 fn Allocator.make_slab(edit self, cache: CacheId, edit kernel: Kernel) -> Bool {
   proved require @caches.has(cache)
