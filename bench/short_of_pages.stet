@@ -1,26 +1,77 @@
-// Makes allocations in a full pool, beside any number of caches. test/linear_work.sh counts the
-// instructions that this takes.
+// Repeats one of the things that happen when pages are short, with any number of caches.
+// test/linear_work.sh counts the instructions that this takes.
 //
-// Its arguments are the numbers of caches and allocations.
+// Its arguments are the name of a Job, and the numbers of caches and repeats.
 
-import slab { Allocator, Kind, page_size }
+import slab { Allocator, CacheId, Handle, Kind, page_size }
 
-type NoKernel {}
+type Job =
+  // Every owner is asked, and has nothing to spare.
+  | refuse
 
-fn main() {
-  numbers = Env.args().map(arg => arg.to_int() else panic("not a number"))
-  [cache_count, repeats] = numbers else panic("it takes two numbers")
+  // The last cache's owner gives back one object in each round, until its slab is empty.
+  | reclaim
 
-  var allocator = Allocator<NoKernel>.new(1), kernel = NoKernel {}, refusals = 0
-  kind = Kind<NoKernel> { name: "any", size: page_size }
-  caches = List.filled_by(cache_count, _ => allocator.add_cache(kind))
-  _ = allocator.allocate(caches[0], edit kernel)
-  for _ in 0..repeats {
-    _ = allocator.allocate(caches[0], edit kernel) catch _ {
-      refusals += 1
-      continue
+  // Every cache has an empty slab, and they're all released, by request or for a large object.
+  | release
+  | grow
+
+type Tables { spare: List<Handle> = [] }
+
+type Kernel {
+  allocator: Allocator<Tables>,
+  tables: Tables = Tables {},
+  caches: List<CacheId>,
+  whole_pool: CacheId,
+  timers: CacheId,
+}
+
+fn free_one(edit tables: Tables, edit allocator: Allocator<Tables>) {
+  handle = tables.spare.pop() else return
+  allocator.free(handle) catch _ { panic("double free") }
+}
+
+fn Kernel.allocate(edit self, cache: CacheId) -> Handle { @allocator.allocate(cache, edit @tables) }
+
+fn Kernel.use_briefly(edit self, cache: CacheId) {
+  handle = @allocate(cache)
+  @allocator.free(handle)
+}
+
+fn Kernel.perform(edit self, job: Job) {
+  match job {
+    :refuse => {
+      _ = @allocate(@timers) catch _ { return }
+      panic("the pool is full")
+    }
+    :reclaim => {
+      @tables.spare = List.filled_by(4, _ => @allocate(@timers))
+      @use_briefly(@whole_pool)
+    }
+    :release | :grow => {
+      for cache in copy @caches { @use_briefly(cache) }
+      if job == :grow { @use_briefly(@whole_pool) }
+      @allocator.release_empty_slabs(edit @tables)
     }
   }
+}
 
-  if refusals != repeats { panic("the pool is full") }
+fn main() {
+  [name, first, second] = Env.args() else panic("it takes a job and two numbers")
+  job = Job.from_name("{name}") else panic("not a job")
+  cache_count = first.to_int() else panic("not a number")
+  repeats = second.to_int() else panic("not a number")
+
+  // The smallest block with a page for each cache.
+  page_count = 1 << u32(cache_count - 1).bit_width()
+  var allocator = Allocator<Tables>.new(page_count)
+
+  caches =
+    List.filled_by(cache_count, _ => allocator.add_cache(Kind { name: "any", size: page_size }))
+  whole_pool = allocator.add_cache(Kind { name: "pool", size: page_count * page_size })
+  timers = allocator.add_cache(Kind { name: "timer", size: 1024, reclaim: free_one })
+
+  var kernel = Kernel { allocator, caches, whole_pool, timers }
+  if job == :refuse { _ = kernel.allocate(whole_pool) }
+  for _ in 0..repeats { kernel.perform(job) }
 }

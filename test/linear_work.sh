@@ -1,6 +1,6 @@
 #!/bin/sh
-# When pages are short, ten times as many caches may take ten times as many instructions, since each
-# owner has to be asked. They mustn't take a hundred times as many.
+# When pages are short, eight times as many caches may take about eight times as many instructions,
+# since each owner has to be asked, or each slab released. They mustn't take 64 times as many.
 set -e
 
 if ! command -v valgrind > /dev/null; then
@@ -23,8 +23,13 @@ per_repeat() {
   echo $((($2 - $1) / 20))
 }
 
-few=$(per_repeat 100)
-many=$(per_repeat 1000)
-echo "$few instructions with 100 caches, and $many with 1000"
-test "$few" -gt 0
-test "$many" -le $((12 * few))
+failed=0
+for job in refuse reclaim release grow; do
+  few=$(per_repeat $job 128)
+  many=$(per_repeat $job 1024)
+  echo "$job: $few instructions with 128 caches, and $many with 1024"
+  test "$few" -gt 0
+  test "$many" -le $((10 * few)) || failed=1
+done
+
+exit $failed
