@@ -326,25 +326,16 @@ fn Allocator.make_slab(edit self, cache: CacheId, edit kernel: Kernel) -> Bool {
 fn Allocator.release_a_slab(edit self, edit kernel: Kernel) -> Bool {
   claim @caches.pages.page_count == old @caches.pages.page_count
   claim if result { @caches.pages.free_count > old @caches.pages.free_count }
-  claim result or (identical(@caches, old @caches) and not @caches.has_empty_slab())
+  claim result or (identical(@caches.pages, old @caches.pages) and not @caches.has_empty_slab())
   claim every cache: CacheId {
     not @caches.has_free_object(cache) or (old self).caches.has_free_object(cache)
   }
 
   claim @caches.has_same_objects(old @caches)
 
-  for index, Owner { cache, kind } in @owners {
-    invariant identical(@caches, old @caches)
-    invariant every earlier: CacheId {
-      earlier.index >= index or not @caches.has_slab(earlier, :empty)
-    }
-
-    if @caches.release_slab(cache, (edit object) => kind.destroy(edit kernel, edit object)) {
-      return true
-    }
-  }
-
-  false
+  cache = @caches.find_empty_slab() else return false
+  kind = @owners[cache.index].kind
+  @caches.release_slab(cache, (edit object) => kind.destroy(edit kernel, edit object))
 }
 
 // Whether an id is one that this allocator has given out.

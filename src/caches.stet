@@ -87,6 +87,9 @@ pub type Caches {
   is_dirty: List<Bool>,
   caches: List<Cache>,
 
+  // No cache before this one has an empty slab, so a search for one can start here.
+  search_start: Size,
+
   // For each page, the slab that starts there, if one does. A slab is known by its first page.
   slabs: PageLists<Slab>,
   pub readonly last_serial: Serial,
@@ -100,6 +103,8 @@ pub type Caches {
   claim every index, cache in @caches {
     cache.lists.head == @pages.page_count + index and cache.lists.fits(@slabs)
   }
+
+  claim every index, cache in @caches { index >= @search_start or not cache.lists.has_empty() }
 
   // The count of live objects agrees with the slabs.
   claim @counts.size == @pages.page_count and @live_count == @counts.sum()
@@ -160,6 +165,7 @@ pub fn Caches.new(page_count: PageCount) -> Caches {
     memory: List.filled(page_count * page_size, u8(0)),
     is_dirty: List.filled(page_count, false),
     caches: [],
+    search_start: 0,
     slabs: PageLists.new(page_count, Slab.blank()),
     last_serial: 0,
     counts: proof_only(range_list(0, page_count).map(_ => 0)),
@@ -187,13 +193,26 @@ pub fn Caches.has_room(self, id: CacheId) -> Bool {
   lists.has_room()
 }
 
-// Whether there's a free block for one of the cache's slabs, or any empty slab to release. In a
-// full pool there seldom is, and this is much cheaper than trying.
+// Whether there's a free block for one of the cache's slabs, or there may be an empty slab to
+// release. In a full pool there seldom is, and this is much cheaper than trying.
 pub fn Caches.may_grow(self, id: CacheId) -> Bool {
   require @has(id)
   claim result or not (@has_block_for(id) or @has_empty_slab())
 
-  @pages.has_block(@caches[id.index].layout.order) or @caches.any(cache => cache.lists.has_empty())
+  @pages.has_block(@caches[id.index].layout.order) or @search_start < @caches.size
+}
+
+// Returns the first cache that has an empty slab, if any has.
+pub fn Caches.find_empty_slab(edit self) -> CacheId? {
+  claim if result is some(id) { @has(id) and @has_slab(id, :empty) } else { not @has_empty_slab() }
+  claim identical(self, Caches { ..old self, search_start: @search_start })
+
+  while @search_start < @caches.size {
+    if @caches[@search_start].lists.has_empty() { return CacheId { index: u32(@search_start) } }
+    @search_start += 1
+  }
+
+  none
 }
 
 // Takes a free object from a partial slab, or else from an empty one. Returns none if there's none.
@@ -274,6 +293,7 @@ pub inline fn Caches.free(edit self, handle: Handle) fails NotInUse {
   prove @keeps_other_lists(old self, handle.page)
   prove @keeps_other_slabs(old self, handle.page)
   if slab.in_use == 0 {
+    @search_start = min(@search_start, slab.cache)
     @caches[slab.cache].lists.move_to_empty(edit @slabs, handle.page)
   } else if was_full {
     @caches[slab.cache].lists.move_to_partial(edit @slabs, handle.page)
@@ -313,6 +333,7 @@ pub fn Caches.make_slab(edit self, id: CacheId, construct: fn(edit [u8])) -> Boo
   prove @keeps_other_lists(old self, page)
   @slabs.record(page) = Slab.new(id.index, layout)
   count_one(edit cache.slabs_made)
+  @search_start = min(@search_start, id.index)
   prove @keeps_other_slabs(old self, page)
   prove @keeps_other_lists(old self, page)
   prove @occupancy(id, page) == :empty
