@@ -91,6 +91,11 @@ pub fn Allocator.add_cache(edit self, take kind: Kind<Kernel>) -> CacheId fails 
     @has_cache(result) and @caches.object_size(result) == kind.size
   }
 
+  // A kind is refused only if it's larger than any block that the pool could have.
+  claim every order: page_pool.Order {
+    if kind.size <= page_size << order <= @caches.pages.page_count * page_size { succeeds }
+  }
+
   claim @caches.has_same_objects(old @caches)
   claim never panics except [PageLists.add_list]
 
@@ -154,6 +159,7 @@ pub fn Allocator.free(edit self, handle: Handle) fails NotInUse {
 
   claim @caches.keeps_objects(old @caches)
   claim never panics
+  claim never allocates
 
   @caches.free(handle)
   if @is_reclaiming { @oldest_freed = min(@oldest_freed, serial_of(handle)) }

@@ -100,7 +100,11 @@ pub fn PagePool.new(page_count: PageCount) -> PagePool {
 }
 
 // Whether there's a free block of this order, or a larger one to split.
-pub fn PagePool.has_block(self, order: Order) -> Bool { @available_orders >> order != 0 }
+pub fn PagePool.has_block(self, order: Order) -> Bool {
+  claim result == any page in 0..@page_count { @free_sizes[page] >= 1 << order }
+
+  @available_orders >> order != 0
+}
 
 // Takes a block out of the smallest free one that's large enough, and returns its first page.
 pub fn PagePool.take_block(edit self, order: Order) -> Page? {
