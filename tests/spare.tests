@@ -6,8 +6,11 @@ import slab { Allocator, CacheId, Handle, Kind, page_size }
 
 const sizes = [200, 1024, 2500, page_size]
 
+// That's past the 32 that an allocator has room for at first.
+const max_caches = 40
+
 // What a callback does besides giving one object back.
-type Chore = make_record(u8) | drop_record | release_empty_slabs
+type Chore = make_record(u8) | drop_record | release_empty_slabs | add_cache
 
 type Kernel {
   // Each owner works through its chores every time that it's asked.
@@ -22,7 +25,7 @@ fn reclaim(edit kernel: Kernel, edit allocator: Allocator<Kernel>, kind: Int) {
   for chore in copy kernel.chores[kind] {
     match chore {
       :make_record(pick) => {
-        cache = kernel.caches[Int(pick) % sizes.size]
+        cache = kernel.caches[Int(pick) % kernel.caches.size]
         record = allocator.allocate(cache, edit kernel) catch _ { continue }
         kernel.records.push(record)
       }
@@ -30,6 +33,10 @@ fn reclaim(edit kernel: Kernel, edit allocator: Allocator<Kernel>, kind: Int) {
         expect allocator.free(record) succeeds
       }
       :release_empty_slabs => allocator.release_empty_slabs(edit kernel)
+      :add_cache => if kernel.caches.size < max_caches {
+        added = allocator.add_cache(Kind { name: "added", size: 64 }) catch _ { panic("it fits") }
+        kernel.caches.push(added)
+      }
     }
   }
 }
