@@ -5,6 +5,19 @@
   student's kernel, the package has caches of any kind of object, and the demo defines those three.
 - "Callers return them ready for reuse" is taken as the caller's duty. The allocator doesn't check
   or rebuild a freed object, so its next user finds what the last one left.
+- Will a kernel have more than one allocator? A handle doesn't say which one made it, so freeing it
+  in another can free an unrelated object there, with no error. Two new allocators even give out the
+  same first handle. To refuse that, the caller would have to give each allocator a tag, for its
+  handles to carry.
+- Should a cache fall back to a smaller slab when pages are scattered? Its slabs all have one size,
+  which is chosen to waste little. In a pool of 64 pages, a 2,100-byte object can be refused with 48
+  pages free, and a 4,112-byte pipe with 56. The smallest slab that fits would be refused less, but
+  would waste up to half of its pages.
+- Should an allocation that can't succeed still make the owners give up all that they can spare? It
+  does now, since the allocator doesn't know which objects they'll give back. The alternative is a
+  limit on rounds, which would refuse some allocations that succeed today.
+- Should dropping an allocator be an error while it has slabs? It destroys nothing now, so a kernel
+  that skips `release_empty_slabs` at shutdown never runs its destructors.
 
 ## Rules that must always hold
 1. No two live objects overlap, and the allocator never changes a live object's bytes.
