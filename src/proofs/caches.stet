@@ -112,5 +112,6 @@ proof fn empty_slabs_are_listed(caches: Caches, id: CacheId) {
 pub proof fn live_count_is_bounded(caches: Caches) {
   claim 0 <= caches.live_count <= max_capacity * caches.pages.page_count
 
+  // The live count is the sum of one count for each page.
   prove every count in caches.counts { 0 <= count <= max_capacity }
 }
