@@ -1,0 +1,55 @@
+// What happens when the free pages are scattered, so that no slab of a cache's usual size fits.
+
+import slab { Allocator, CacheId, Handle, Kind, OutOfMemory, page_size }
+
+type Kernel {
+  // The one-page objects that the pool was filled with, by page.
+  fillers: List<Handle> = [],
+
+  // How many times any owner has been asked.
+  asked: Int = 0,
+}
+
+fn note_asked(edit kernel: Kernel, edit _allocator: Allocator<Kernel>) { kernel.asked += 1 }
+
+fn add(edit allocator: Allocator<Kernel>, name: Str, size: Int) -> CacheId {
+  allocator.add_cache(Kind { name, size, reclaim: note_asked })
+}
+
+// Puts a one-page object on every page, and then frees those that aren't to be kept.
+fn fill_pool(edit allocator: Allocator<Kernel>, edit kernel: Kernel, is_kept: fn(Int) -> Bool) {
+  fillers = add(edit allocator, "filler", page_size)
+  handles = List.filled_by(allocator.free_pages(), _ => allocator.allocate(fillers, edit kernel))
+  kernel.fillers = handles.sorted_by(handle => allocator.address(handle) else panic("it's live"))
+  for page, handle in kernel.fillers {
+    if not is_kept(page) { allocator.free(handle) }
+  }
+}
+
+// Every fourth page of 64 is in use, and the rest are free.
+fn scattered_pool(edit kernel: Kernel) -> Allocator<Kernel> {
+  var allocator = Allocator<Kernel>.new(64)
+  fill_pool(edit allocator, edit kernel, page => page % 4 == 0)
+  allocator.release_empty_slabs(edit kernel)
+  allocator
+}
+
+test "an object is allocated if any free page would hold it" {
+  var kernel = Kernel {}, allocator = scattered_pool(edit kernel)
+  buffers = add(edit allocator, "buffer", 2100)
+  expect allocator.free_pages() == 48
+  expect allocator.allocate(buffers, edit kernel) succeeds
+  expect kernel.asked == 0
+}
+
+test "a pipe is refused only when no two free pages form a block" {
+  var kernel = Kernel {}, allocator = scattered_pool(edit kernel)
+  pipes = add(edit allocator, "pipe", 4112)
+  for count in 1..=16 {
+    expect allocator.allocate(pipes, edit kernel) succeeds
+    expect allocator.free_pages() == 48 - 2 * count and kernel.asked == 0
+  }
+
+  expect allocator.allocate(pipes, edit kernel) fails OutOfMemory { name: "pipe" }
+  expect allocator.free_pages() == 16
+}
