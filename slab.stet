@@ -291,7 +291,8 @@ fn Allocator.reclaim(edit self, cache: CacheId, edit kernel: Kernel) -> Bool {
     for turn in Int(cache.index)..Int(cache.index) + owner_count {
       invariant @owners.size >= owner_count and @caches.is_exhausted(cache)
 
-      @ask_owner(if turn < owner_count { turn } else { turn - owner_count }, edit kernel)
+      index = if turn < owner_count { turn } else { turn - owner_count }
+      @ask_owner(index, proof_only(cache), edit kernel)
 
       // The callback may have moved or released any slab, so the search starts afresh.
       if @caches.has_room(cache) { return true }
@@ -306,8 +307,16 @@ fn Allocator.reclaim(edit self, cache: CacheId, edit kernel: Kernel) -> Bool {
   }
 }
 
-inline fn Allocator.ask_owner(edit self, index: Int, edit kernel: Kernel) {
+inline fn Allocator.ask_owner(
+  edit self,
+  index: Int,
+  needy_cache: ProofOnly<CacheId>,
+  edit kernel: Kernel,
+) {
   proved require 0 <= index < @owners.size
+
+  // No owner is asked while there's any other way to get the object.
+  proved require @caches.is_exhausted(needy_cache)
   claim @owners.size >= old @owners.size
 
   owner_count = @owners.size

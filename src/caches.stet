@@ -514,9 +514,9 @@ pub spec fn Caches.count(self) -> Int { @caches.size }
 
 pub spec fn Caches.starts_slab(self, page: Page) -> Bool { @slab_at(page) is not none }
 
-// Whether the pool has a free block that's large enough for one of a cache's slabs.
+// Whether the pool has a free block that would hold one of a cache's objects.
 pub spec fn Caches.has_block_for(self, id: CacheId) -> Bool {
-  @layout_of(id) is some(layout) and @pages.has_block(layout.order)
+  @pages.has_block_of(@object_size(id).ceil_div(page_size))
 }
 
 pub spec fn Caches.object_size(self, id: CacheId) -> Int { @layout_of(id)?.object_size else 0 }

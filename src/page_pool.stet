@@ -101,7 +101,7 @@ pub fn PagePool.new(page_count: PageCount) -> PagePool {
 
 // Whether there's a free block of this order, or a larger one to split.
 pub fn PagePool.has_block(self, order: Order) -> Bool {
-  claim result == any page in 0..@page_count { @free_sizes[page] >= 1 << order }
+  claim result == @has_block_of(1 << order)
 
   @available_orders >> order != 0
 }
@@ -243,6 +243,11 @@ inline fn PagePool.note_join(edit self, page: Page, size: Size) {
 // How many pages are in the lent block that starts at a page, or 0 if none does.
 pub spec fn PagePool.lent_size(self, page: Int) -> Int {
   if 0 <= page < @lent_sizes.size { @lent_sizes[page] } else { 0 }
+}
+
+// Whether any free block has at least this many pages.
+pub spec fn PagePool.has_block_of(self, size: Int) -> Bool {
+  any page in 0..@page_count { @free_sizes[page] >= size }
 }
 
 // Whether the lent block at a page now has this size, and the other lent blocks are as they were.

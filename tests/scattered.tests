@@ -1,5 +1,6 @@
 // What happens when the free pages are scattered, so that no slab of a cache's usual size fits.
 
+import random
 import slab { Allocator, CacheId, Handle, Kind, OutOfMemory, page_size }
 
 type Kernel {
@@ -52,4 +53,35 @@ test "a pipe is refused only when no two free pages form a block" {
 
   expect allocator.allocate(pipes, edit kernel) fails OutOfMemory { name: "pipe" }
   expect allocator.free_pages() == 16
+}
+
+type Pool = Int where 8 <= it <= 300
+type UpToEightPages = Int where 1 <= it <= 8 * page_size
+type Rarity = Int where 2 <= it <= 20
+
+test "nobody is asked or refused until no block is left that would hold the object" (
+  page_count: Pool,
+  size: UpToEightPages,
+  one_kept_in: Rarity,
+  is_released: Bool,
+  seed: u32,
+) {
+  var allocator = Allocator<Kernel>.new(page_count), kernel = Kernel {}, rng = random.new(seed)
+  var is_used = List.filled_by(page_count, _ => rng.below(one_kept_in) == 0)
+  fill_pool(edit allocator, edit kernel, page => is_used[page])
+  if is_released { allocator.release_empty_slabs(edit kernel) }
+
+  cache = add(edit allocator, "any", size)
+  loop {
+    handle = allocator.allocate(cache, edit kernel) catch _ { break }
+    expect kernel.asked == 0
+    start = allocator.address(handle) else panic("a new object is live")
+    is_used[start / page_size..(start + size).ceil_div(page_size)].fill(true)
+  }
+
+  for block_pages in [1, 2, 4, 8] {
+    if block_pages * page_size >= size {
+      expect not is_used.chunks(block_pages).any(run => run == List.filled(block_pages, false))
+    }
+  }
 }
