@@ -9,10 +9,6 @@
   in another can free an unrelated object there, with no error. Two new allocators even give out the
   same first handle. To refuse that, the caller would have to give each allocator a tag, for its
   handles to carry.
-- Should a cache fall back to a smaller slab when pages are scattered? Its slabs all have one size,
-  which is chosen to waste little. In a pool of 64 pages, a 2,100-byte object can be refused with 48
-  pages free, and a 4,112-byte pipe with 56. The smallest slab that fits would be refused less, but
-  would waste up to half of its pages.
 - Should an allocation that can't succeed still make the owners give up all that they can spare? It
   does now, since the allocator doesn't know which objects they'll give back. The alternative is a
   limit on rounds, which would refuse some allocations that succeed today.
@@ -29,13 +25,18 @@
 6. An allocation fails only after the empty slabs have been released and the owners have been asked
    to give objects back. They're asked for as long as any of them gives back an object that's older
    than the allocation, whatever their callbacks allocate meanwhile.
-7. Ordinary allocation and freeing take constant time.
+7. No owner is asked to give objects back, and no allocation is refused, while a free block would
+   hold one such object.
+8. Ordinary allocation and freeing take constant time.
+
+These hold whatever the sizes of a cache's slabs.
 
 ## Other rules
 - Under pressure, empty slabs are released one at a time, from the earliest cache that has one, and
-  only until the new slab fits. Those that were released stay so if the allocation then fails.
-- A slab is the smallest block that holds one object. It doubles while more than an eighth of it
-  would be wasted, but not past an eighth of the pool.
+  only until a slab of the usual size fits. Those that were released stay so if the allocation then
+  falls back to a smaller slab, or fails.
+- A cache's usual slab is the smallest block that holds one object. It doubles while more than an
+  eighth of it would be wasted, but not past an eighth of the pool.
 - A kind is too large if it doesn't fit in the pool's largest block, so a pool of three pages can't
   hold an object of more than two.
 - A constructor always starts from zeroed bytes, and can't fail.

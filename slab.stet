@@ -6,7 +6,8 @@
 pub module
 
 import ./src/caches {
-  Caches, bytes_follow_the_layout, live_count_is_bounded, live_objects_are_apart, serial_of,
+  Caches, bytes_follow_the_layout, live_count_is_bounded, live_objects_are_apart,
+  object_is_in_its_block, serial_of,
 }
 import ./src/layout { Layout }
 import ./src/page_lists { Page, PageLists }
@@ -71,7 +72,7 @@ ObjectTooLarge is Shown {
   fn text(self) -> Text { "a {@name} of {@size} bytes is too large for the pool" }
 }
 
-// The named cache has no free object, and there's no room for another slab.
+// The named cache has no free object, and no free block would hold one.
 pub data OutOfMemory { name: Text }
 
 OutOfMemory is Shown {
@@ -108,8 +109,8 @@ pub fn Allocator.add_cache(edit self, take kind: Kind<Kernel>) -> CacheId fails 
 }
 
 // Hands out a constructed object. If that takes a new slab and there's no room for one, it releases
-// the other caches' empty slabs, and then calls the reclaim callbacks. So those may free any object
-// that `kernel` lets them find.
+// the other caches' empty slabs, then tries a smaller slab, and then calls the reclaim callbacks.
+// So those may free any object that `kernel` lets them find.
 pub inline fn Allocator.allocate(edit self, cache: CacheId, edit kernel: Kernel) -> Handle
     fails OutOfMemory {
   require @caches.has(cache)
@@ -249,20 +250,21 @@ fn Allocator.make_room(edit self, cache: CacheId, edit kernel: Kernel) fails Out
   fail OutOfMemory { name: @owners[cache.index].kind.name }
 }
 
-// Makes a slab, releasing no more empty slabs than that needs. Returns false if there's no room.
+// Makes a slab of the usual size, releasing no more empty slabs than that needs. If releasing them
+// all isn't enough, it makes a smaller one. Returns false if there's no room even for that.
 fn Allocator.grow(edit self, cache: CacheId, edit kernel: Kernel) -> Bool {
   proved require @caches.has(cache) and not @caches.has_free_object(cache)
   claim @caches.has(cache)
   claim @caches.has_same_objects(old @caches)
   claim if result { @caches.has_free_object(cache) } else { @caches.is_exhausted(cache) }
 
-  while not @make_slab(cache, edit kernel) {
+  while not @caches.has_usual_block(cache) {
     decreases @caches.pages.page_count - @caches.pages.free_count
 
-    if not @release_a_slab(edit kernel) { return false }
+    if not @release_a_slab(edit kernel) { break }
   }
 
-  true
+  @make_slab(cache, edit kernel)
 }
 
 // Calls the reclaim callbacks in turn until the cache can supply an object. Its own goes first,
@@ -330,7 +332,11 @@ inline fn Allocator.ask_owner(
 fn allocator_was_replaced() -> never { panic("a reclaim callback replaced the allocator") }
 
 fn Allocator.make_slab(edit self, cache: CacheId, edit kernel: Kernel) -> Bool {
-  proved require @caches.has(cache)
+  proved require @caches.has(cache) and not @caches.has_free_object(cache)
+
+  // A smaller slab is only made once no empty slab is left.
+  proved require @caches.has_usual_block(cache) or not @caches.has_empty_slab()
+  claim if result { @caches.has_free_object(cache) } else { @caches.is_exhausted(cache) }
   claim @caches.has_same_objects(old @caches)
 
   kind = @owners[cache.index].kind
@@ -387,4 +393,6 @@ pub proof fn bytes_are_at_the_address<Kernel>(allocator: Allocator<Kernel>, hand
   } else {
     allocator.address(handle) is none and allocator.bytes(handle) is none
   }
+
+  object_is_in_its_block(allocator.caches, handle)
 }

@@ -8,7 +8,7 @@ part proofs/caches
 
 import ./layout { Layout, Span, alignment, max_capacity, objects_are_apart, page_size }
 import ./page_lists { Page, PageLists, no_list }
-import ./page_pool { PageCount, PagePool, lent_blocks_are_apart }
+import ./page_pool { Order, PageCount, PagePool, lent_blocks_are_apart }
 import ./slab_lists { Occupancy, SlabLists }
 import ./slabs { Serial, Slab, max_serial }
 
@@ -61,6 +61,7 @@ NotInUse is Shown {
   fn text(self) -> Text { "the handle doesn't refer to an object that's in use" }
 }
 
+// The layout is that of a slab of the usual size.
 type Cache { layout: Layout, lists: SlabLists, slabs_made: Int = 0, slabs_released: Int = 0 }
 
 // What a cache holds now, and how many slabs have come and gone.
@@ -110,13 +111,14 @@ pub type Caches {
   claim @counts.size == @pages.page_count and @live_count == @counts.sum()
   claim every page, count in @counts { count == @slabs.record(u32(page)).in_use }
 
-  // Each slab has its cache's layout, and the pool has lent it a block of that size.
+  // Each slab has as many of its cache's objects as fit in the block that the pool has lent it.
   claim every page: Page {
     if @slab_at(page) is some(slab) {
       slab.cache < @caches.size
         and slab.object_size == @caches[slab.cache].layout.object_size
-        and slab.slots.size == @caches[slab.cache].layout.capacity
-        and @pages.lent_size(page) == @caches[slab.cache].layout.page_count()
+        and slab.order <= @caches[slab.cache].layout.order
+        and slab.slots.size == @caches[slab.cache].layout.capacity_in(slab.order)
+        and @pages.lent_size(page) == 1 << Int(slab.order)
     } else {
       @pages.lent_size(page) == 0
     }
@@ -193,13 +195,21 @@ pub fn Caches.has_room(self, id: CacheId) -> Bool {
   lists.has_room()
 }
 
-// Whether there's a free block for one of the cache's slabs, or there may be an empty slab to
+// Whether there's a free block for a slab of the cache's usual size.
+pub fn Caches.has_usual_block(self, id: CacheId) -> Bool {
+  require @has(id)
+  claim if result { @has_block_for(id) }
+
+  @pages.has_block(@caches[id.index].layout.order)
+}
+
+// Whether there's a free block for one of the cache's objects, or there may be an empty slab to
 // release. In a full pool there seldom is, and this is much cheaper than trying.
 pub fn Caches.may_grow(self, id: CacheId) -> Bool {
   require @has(id)
   claim result or not (@has_block_for(id) or @has_empty_slab())
 
-  @pages.has_block(@caches[id.index].layout.order) or @search_start < @caches.size
+  @largest_block_for(id) is not none or @search_start < @caches.size
 }
 
 // Returns the first cache that has an empty slab, if any has.
@@ -300,8 +310,9 @@ pub inline fn Caches.free(edit self, handle: Handle) fails NotInUse {
   }
 }
 
-// Makes an empty slab out of free pages, and constructs each of its objects. Returns false if
-// there's no free block that's large enough.
+// Makes an empty slab out of free pages, and constructs each of its objects. It has the cache's
+// usual size, or else that of the largest free block. Returns false if that wouldn't hold an
+// object.
 pub fn Caches.make_slab(edit self, id: CacheId, construct: fn(edit [u8])) -> Bool {
   require @has(id)
   claim result == (old self).has_block_for(id)
@@ -310,16 +321,17 @@ pub fn Caches.make_slab(edit self, id: CacheId, construct: fn(edit [u8])) -> Boo
   // The objects are constructed once, in just the slab that appears.
   claim visit_objects.calls.size == Int(result) except [construct]
   claim before visit_objects(_, page, layout) {
-    not (old self).starts_slab(page) and layout == (old self).layout_of(id)
+    not (old self).starts_slab(page) and (old self).is_best_layout(id, layout)
   } except [construct]
 
   claim every page: Page {
     @starts_slab(page) == ((old self).starts_slab(page) or visit_objects(page: page) called)
   } except [construct]
 
+  largest_order = @largest_block_for(id) else return false
   edit cache = @caches[id.index]
-  layout = cache.layout
-  page = @pages.take_block(layout.order) else return false
+  layout = cache.layout.limited_to(largest_order)
+  page = @pages.take_block(layout.order) else panic("the largest block can be split")
 
   // Pages that are clean aren't touched, since the machine may not have had to supply them yet.
   slab_start = address_of(page, 0, layout)
@@ -355,7 +367,7 @@ pub fn Caches.release_slab(edit self, id: CacheId, destroy: fn(edit [u8])) -> Bo
   // The objects are destroyed once, in just the slab that goes, and none of them is in use.
   claim visit_objects.calls.size == Int(result) except [destroy]
   claim before visit_objects(_, page, layout) {
-    (old self).occupancy(id, page) == :empty and layout == (old self).layout_of(id)
+    (old self).occupancy(id, page) == :empty and (old self).has_layout(page, layout)
   } except [destroy]
 
   claim every page: Page {
@@ -365,11 +377,11 @@ pub fn Caches.release_slab(edit self, id: CacheId, destroy: fn(edit [u8])) -> Bo
   proof listed_by_occupancy(self, id)
   proof empty_slabs_are_listed(self, id)
   edit cache = @caches[id.index]
-  layout = cache.layout
   page = cache.lists.pop_empty(edit @slabs) else return false
   prove @keeps_other_lists(old self, page)
   prove (old self).occupancy(id, page) == :empty
 
+  layout = cache.layout.limited_to(@slabs.record(page).order)
   visit_objects(edit @memory, page, layout, destroy)
   @slabs.record(page) = Slab.blank()
   @pages.give_back(page, layout.order)
@@ -434,6 +446,15 @@ pub fn Caches.stats(self, id: CacheId) -> Stats {
     slabs_made: cache.slabs_made,
     slabs_released: cache.slabs_released,
   }
+}
+
+// Returns the order of the largest free block, if that would hold one of a cache's objects.
+fn Caches.largest_block_for(self, id: CacheId) -> Order? {
+  require @has(id)
+  claim (result is not none) == @has_block_for(id)
+
+  order = try @pages.largest_order()
+  if @caches[id.index].layout.fits_in(order) { order } else { none }
 }
 
 // Returns the slab that has a handle's object, if that object is still in use.
@@ -526,6 +547,26 @@ spec fn Caches.layout_of(self, id: CacheId) -> Layout? {
   cache.layout
 }
 
+// Whether a layout is the cache's usual one if a free block allows that, or else is for the
+// largest.
+spec fn Caches.is_best_layout(self, id: CacheId, layout: Layout) -> Bool {
+  @layout_of(id) is some(usual)
+    and layout.object_size == usual.object_size
+    and if @pages.has_block_of(usual.page_count()) {
+      layout.order == usual.order
+    } else {
+      @pages.has_block_of(layout.page_count()) and not @pages.has_block_of(layout.page_count() + 1)
+    }
+}
+
+// Whether a layout has just the objects and pages of the slab that starts at a page.
+spec fn Caches.has_layout(self, page: Page, layout: Layout) -> Bool {
+  @slab_at(page) is some(slab)
+    and layout.object_size == slab.object_size
+    and layout.capacity == slab.slots.size
+    and layout.page_count() == @pages.lent_size(page)
+}
+
 spec fn Caches.slab_at(self, page: Page) -> Slab? {
   if @slabs.has(page) and @slabs.record(page).slots.size > 0 { @slabs.record(page) } else { none }
 }
@@ -558,6 +599,7 @@ pub spec fn Caches.has_bytes_at(self, start: Int, bytes: [u8]) -> Bool {
   0 <= start and start + bytes.size <= @memory.size and @memory[start..start + bytes.size] == bytes
 }
 
+// The usual layout of a slab's cache. A smaller slab has its objects in the same places.
 spec fn Caches.layout_at(self, page: Page) -> Layout? {
   slab = try @slab_at(page)
   cache = try @caches.get(slab.cache)

@@ -27,7 +27,11 @@ pub type Layout {
   claim @stride == stride_for(@object_size)
   claim 1 <= @capacity <= max_capacity and @capacity * @stride <= page_size << @order
 
-// Returns none if the pool has no block that's large enough for one object.
+  // It has as many objects as fit.
+  claim @capacity == (page_size << @order) / @stride
+
+// Chooses a cache's usual layout. Returns none if the pool has no block that's large enough for one
+// object.
 pub fn Layout.choose(object_size: ObjectSize, page_count: PageCount) -> Layout? {
   claim if result is some(chosen) {
     chosen.object_size == object_size and chosen.page_count() <= page_count
@@ -55,6 +59,18 @@ pub fn Layout.choose(object_size: ObjectSize, page_count: PageCount) -> Layout? 
   Layout { object_size, stride, order, capacity: block_size(order) / stride }
 }
 
+// Whether a block of this order would hold one object.
+pub fn Layout.fits_in(self, order: Order) -> Bool { @object_size <= block_size(order) }
+
+// Returns the layout of the same objects in a block of this order or less.
+internal fn Layout.limited_to(self, order: Order) -> Layout {
+  proved require @fits_in(order)
+  claim result.object_size == @object_size and result.order == min(@order, order)
+
+  if order >= @order { return self }
+  Layout { ..self, order, capacity: block_size(order) / @stride }
+}
+
 // How far apart objects of this size are.
 pub fn stride_for(object_size: Span) -> Int { (object_size + alignment - 1) & ~(alignment - 1) }
 
@@ -62,6 +78,9 @@ pub fn Layout.page_count(self) -> Size { 1 << @order }
 
 // How far an object is from the start of its slab, in bytes.
 pub fn Layout.offset(self, slot: Size) -> Int { slot * @stride }
+
+// How many of the objects fit in a block of this order.
+pub spec fn Layout.capacity_in(self, order: Order) -> Int { block_size(order) / @stride }
 
 // The objects of one slab are aligned, are inside it, and don't overlap.
 pub proof fn objects_are_apart(layout: Layout, slot: Size, later_slot: Size) {

@@ -106,6 +106,20 @@ pub fn PagePool.has_block(self, order: Order) -> Bool {
   @available_orders >> order != 0
 }
 
+// The order of the largest free block, or none if no page is free.
+pub fn PagePool.largest_order(self) -> Order? {
+  claim if result is some(order) {
+    @has_block_of(1 << order) and not @has_block_of((1 << order) + 1)
+  } else {
+    not @has_block_of(1)
+  }
+
+  if @available_orders == 0 { return none }
+  largest = @available_orders.bit_width() - 1
+  prove @has_block(largest)
+  largest
+}
+
 // Takes a block out of the smallest free one that's large enough, and returns its first page.
 pub fn PagePool.take_block(edit self, order: Order) -> Page? {
   claim (result is not none) == (old self).has_block(order)

@@ -5,6 +5,7 @@
 
 import ./layout { Layout, Span, max_capacity, page_size, stride_for }
 import ./page_lists { Page }
+import ./page_pool { max_order }
 import ./slab_lists { Occupancy }
 
 // A slab has a word for each of its slots. While the object is in use, that's its serial. While
@@ -23,10 +24,13 @@ pub type Slab {
   pub readonly cache: u32,
   pub readonly first_free: u16,
 
+  // The order of its block, which is less than its cache's usual one if pages were scattered.
+  pub readonly order: u8,
+
   // The chain from its end to its start: the number after the last slot, and then each free slot.
   chain: ProofOnly<List<Int>>,
 }
-  claim @slots.size <= max_capacity
+  claim @slots.size <= max_capacity and @order <= max_order
 
   // The count agrees with the slots.
   claim @in_use == @slots.count(word => word <= max_serial)
@@ -45,12 +49,20 @@ pub type Slab {
 
 // Stands for no slab.
 pub fn Slab.blank() -> Slab {
-  Slab { slots: [], object_size: 0, in_use: 0, cache: 0, first_free: 0, chain: proof_only([0]) }
+  Slab {
+    slots: [],
+    object_size: 0,
+    in_use: 0,
+    cache: 0,
+    first_free: 0,
+    order: 0,
+    chain: proof_only([0]),
+  }
 }
 
 pub fn Slab.new(cache: u32, layout: Layout) -> Slab {
   claim result.cache == cache and result.object_size == layout.object_size
-  claim result.slots.size == layout.capacity and result.in_use == 0
+  claim result.slots.size == layout.capacity and result.order == layout.order and result.in_use == 0
   claim every word in result.slots { word > max_serial }
 
   Slab {
@@ -59,6 +71,7 @@ pub fn Slab.new(cache: u32, layout: Layout) -> Slab {
     in_use: 0,
     cache,
     first_free: 0,
+    order: u8(layout.order),
     chain: proof_only(range_list(0, layout.capacity + 1).map(i => layout.capacity - i)),
   }
 }

@@ -1,24 +1,24 @@
 #!/bin/sh
-# The benchmark has to give the answers that the allocator gave before it was tuned.
+# The benchmark's answers were recorded from the allocator, so that tuning can't change them unseen.
 set -e
 
 stet build bench/busy_kernel.stet -o tmp/busy_kernel
 tmp/busy_kernel > tmp/busy_kernel.txt
 
 diff - tmp/busy_kernel.txt <<'END'
-256 pages: 12602 live, 2396 slabs released, 909771 reclaims, 230341 refusals, checksum 1c3a61980731d69f
-256 pages: 12205 live, 2271 slabs released, 902463 reclaims, 228910 refusals, checksum 25d71b3023a5210e
-256 pages: 12166 live, 2166 slabs released, 909778 reclaims, 230579 refusals, checksum 30d2bb1a12b6a4f1
-256 pages: 12750 live, 2015 slabs released, 904707 reclaims, 229805 refusals, checksum 562199220363fd0c
-256 pages: 12322 live, 2055 slabs released, 909723 reclaims, 230190 refusals, checksum b2a75e9aace5ca96
-4096 pages: 99898 live, 200 slabs released, 988396 reclaims, 228565 refusals, checksum 33afb64287fba688
-4096 pages: 98518 live, 186 slabs released, 1022808 reclaims, 238645 refusals, checksum e5d20a4263934b0b
-4096 pages: 97560 live, 192 slabs released, 977149 reclaims, 225394 refusals, checksum 4fbd9edb90020454
-4096 pages: 99823 live, 203 slabs released, 1007593 reclaims, 234102 refusals, checksum 5f024fd695ff039b
-4096 pages: 98244 live, 197 slabs released, 1027129 reclaims, 239785 refusals, checksum 9a7ca35dce406dea
-65536 pages: 952212 live, 1787 slabs released, 38830 reclaims, 0 refusals, checksum 9c3697b17d4b54fe
-65536 pages: 945984 live, 1772 slabs released, 40115 reclaims, 0 refusals, checksum 5e413c1f93acb818
-65536 pages: 952280 live, 1791 slabs released, 39154 reclaims, 0 refusals, checksum 6cf2c543a8754444
-65536 pages: 951562 live, 1805 slabs released, 39834 reclaims, 0 refusals, checksum 7638eeb899df59e7
-65536 pages: 953164 live, 1783 slabs released, 39316 reclaims, 0 refusals, checksum 1f6908f4d2e8d508
+256 pages: 9687 live, 2227 slabs released, 901102 reclaims, 229795 refusals, checksum 0f9cb59672358e47
+256 pages: 9836 live, 3116 slabs released, 936175 reclaims, 229793 refusals, checksum 7c020b67c21df0f8
+256 pages: 10066 live, 3143 slabs released, 952216 reclaims, 232063 refusals, checksum ff2cd09fee4527fc
+256 pages: 10429 live, 2943 slabs released, 956431 reclaims, 232970 refusals, checksum cdd5eebe869ec40f
+256 pages: 11678 live, 3131 slabs released, 950671 reclaims, 232342 refusals, checksum 03c0af8efe30f3f4
+4096 pages: 98965 live, 194 slabs released, 1010471 reclaims, 234863 refusals, checksum 3b4885a6c9b193fe
+4096 pages: 98656 live, 188 slabs released, 1030268 reclaims, 240856 refusals, checksum 362c7dd60c863152
+4096 pages: 100113 live, 206 slabs released, 955046 reclaims, 220089 refusals, checksum 6e175aedd2acf579
+4096 pages: 99677 live, 197 slabs released, 1006333 reclaims, 233752 refusals, checksum e9b1e538c741cf4a
+4096 pages: 98958 live, 181 slabs released, 997185 reclaims, 231487 refusals, checksum a6cc2aa7c3b9a47f
+65536 pages: 943835 live, 1780 slabs released, 40678 reclaims, 0 refusals, checksum d5acc0020fb7b4b9
+65536 pages: 944962 live, 1783 slabs released, 40488 reclaims, 0 refusals, checksum c578c4d09d664c15
+65536 pages: 951914 live, 1795 slabs released, 39434 reclaims, 0 refusals, checksum 90c9cba2c17a2203
+65536 pages: 951683 live, 1803 slabs released, 39656 reclaims, 0 refusals, checksum 00a5118710719415
+65536 pages: 953388 live, 1788 slabs released, 39334 reclaims, 0 refusals, checksum 5a06ef306e8c6b52
 END

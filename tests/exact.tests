@@ -76,8 +76,8 @@ fn Kernel.perform(edit self, edit allocator: Allocator<Kernel>, action: Action) 
 
 // The plain allocator. Each of its lists has its front at the end.
 
-data PlainSlab { page: Int, numbers: List<u8>, free_slots: List<Int> }
-data PlainCache { size: Int, order: Int, capacity: Int, lists: [List<PlainSlab>; 3] = [[], [], []] }
+data PlainSlab { page: Int, order: Int, numbers: List<u8>, free_slots: List<Int> }
+data PlainCache { size: Int, usual_order: Int, lists: [List<PlainSlab>; 3] = [[], [], []] }
 data PlainObject { kind: Int, page: Int, slot: Int, is_older: Bool = false }
 
 type Plain {
@@ -125,13 +125,15 @@ fn Plain.give_back(edit self, page: Int, order: Int) {
   @give_back(min(page, buddy), order + 1)
 }
 
-fn Plain.make_slab(edit self, kind: Int) -> Bool {
-  page = @take_block(@caches[kind].order) else return false
+fn Plain.make_slab(edit self, kind: Int, order: Int) -> Bool {
+  capacity = (page_size << order) / @caches[kind].size.round_up(8)
+  if capacity == 0 { return false }
+  page = @take_block(order) else return false
   edit cache = @caches[kind]
-  numbers = List.filled_by(cache.capacity, _ => next_number(edit @last_number))
-  free_slots = List.filled_by(cache.capacity, slot => slot).reversed()
-  @story.grow_by(cache.capacity, :constructed(cache.size))
-  cache.lists[Int(Occupancy.empty)].push(PlainSlab { page, numbers, free_slots })
+  numbers = List.filled_by(capacity, _ => next_number(edit @last_number))
+  free_slots = List.filled_by(capacity, slot => slot).reversed()
+  @story.grow_by(capacity, :constructed(cache.size))
+  cache.lists[Int(Occupancy.empty)].push(PlainSlab { page, order, numbers, free_slots })
   true
 }
 
@@ -139,7 +141,7 @@ fn Plain.release_a_slab(edit self) -> Bool {
   for kind in 0..@caches.size {
     released = @caches[kind].lists[Int(Occupancy.empty)].pop() else continue
     for number in released.numbers { @story.push(:destroyed(number)) }
-    @give_back(released.page, @caches[kind].order)
+    @give_back(released.page, released.order)
     return true
   }
 
@@ -158,7 +160,9 @@ fn Plain.find_object(edit self, kind: Int) -> PlainObject? {
       return PlainObject { kind, page, slot }
     }
 
-    if not @make_slab(kind) and not @release_a_slab() { return none }
+    if @make_slab(kind, @caches[kind].usual_order) or @release_a_slab() { continue }
+    largest_order = try @free_blocks.find_last_where(blocks => not blocks.is_empty())
+    if not @make_slab(kind, largest_order) { return none }
   }
 }
 
@@ -226,10 +230,9 @@ fn compare(page_count: Int, sizes: [Int], steps: [Step]) -> List<Event> {
       reclaim: reclaim(_, _, kind),
     })
 
-    stats = allocator.stats(cache)
-    order = stats.pages_per_slab.trailing_zeros()
+    usual_order = allocator.stats(cache).pages_per_slab.trailing_zeros()
     kernel.caches.push(cache)
-    plain.caches.push(PlainCache { size, order, capacity: stats.objects_per_slab })
+    plain.caches.push(PlainCache { size, usual_order })
   }
 
   for step in steps.list() + [Step.now(:look)] {

@@ -5,7 +5,8 @@
 import random
 import slab { Allocator, CacheId, Handle, Kind, NotInUse, Occupancy, page_size }
 
-// In pools this small, these give slabs of one, two and four pages, with one to four objects.
+// In pools this small, these give slabs of one, two and four pages, with one to four objects. From
+// 16 pages on, the 2,500-byte objects have slabs of two pages, and fall back to one.
 const sizes = [1001, 2048, 2500, 4096, 9000]
 
 // Each object has the number that its constructor gave it in its first four bytes, and a mark that
@@ -35,6 +36,9 @@ type Plain {
   constructed: List<u32> = [],
   destroyed: List<u32> = [],
 
+  // The kind that's being allocated, outside any callback.
+  wanted: Int = 0,
+
   // What callbacks will do next, and whose have run in the current allocation.
   pending: List<Action> = [],
   asked: Set<Int> = Set(),
@@ -58,6 +62,7 @@ fn reclaim(edit plain: Plain, edit allocator: Allocator<Plain>, kind: Int) {
   plain.forget_released_slabs()
   plain.compare(allocator)
   expect plain.slabs.all(each => each.occupancy() != :empty)
+  expect not plain.has_room(plain.wanted, sizes[plain.wanted])
 
   plain.asked.add(kind)
   action = plain.pending.pop() else return
@@ -95,13 +100,16 @@ fn Plain.perform(edit self, edit allocator: Allocator<Plain>, action: Action) {
 fn Plain.allocate(edit self, edit allocator: Allocator<Plain>, kind: Int) {
   cache = @caches[kind]
   stats = allocator.stats(cache)
-  had_room = @has_room(kind, stats.pages_per_slab)
+  had_room = @has_room(kind, stats.pages_per_slab * page_size)
   slab_count = @slabs.size
-  if not @is_in_callback { @asked = Set() }
+  if not @is_in_callback {
+    @wanted = kind
+    @asked = Set()
+  }
 
   handle = allocator.allocate(cache, edit self) catch _ {
     @forget_released_slabs()
-    expect not @has_room(kind, stats.pages_per_slab)
+    expect not @has_room(kind, sizes[kind])
     expect @slabs.all(each => each.occupancy() != :empty)
     expect @is_in_callback or @asked.size == @caches.size
     return
@@ -115,10 +123,18 @@ fn Plain.allocate(edit self, edit allocator: Allocator<Plain>, kind: Int) {
   address = allocator.address(handle) else panic("a new object is live")
   if not @constructed.is_empty() {
     expect not @has_slab(kind, :partial) and not @has_slab(kind, :empty)
-    expect @constructed.size == stats.objects_per_slab
+    page_count = min(stats.pages_per_slab, @largest_block())
+    if page_count == stats.pages_per_slab {
+      expect @constructed.size == stats.objects_per_slab
+    } else {
+      expect @constructed.size == page_count * page_size / sizes[kind].round_up(8)
+      expect @slabs.all(each => each.occupancy() != :empty)
+    }
+
     objects = replace(edit @constructed, []).map(number => PlainObject { number })
     page = address / page_size
-    @slabs.push(PlainSlab { kind, page, page_count: stats.pages_per_slab, objects })
+    expect page % page_count == 0
+    @slabs.push(PlainSlab { kind, page, page_count, objects })
   }
 
   edit bytes = allocator.bytes(handle) else panic("a new object is live")
@@ -156,10 +172,20 @@ fn Plain.has_slab(self, kind: Int, occupancy: Occupancy) -> Bool {
   @slabs.any(each => each.kind == kind and each.occupancy() == occupancy)
 }
 
-fn Plain.has_room(self, kind: Int, pages_per_slab: Int) -> Bool {
-  @has_slab(kind, :partial)
-    or @has_slab(kind, :empty)
-    or @slabs_per_page().chunks(pages_per_slab).any(run => run == List.filled(pages_per_slab, 0))
+// Whether the kind has a free object, or there's a free block of this many bytes.
+fn Plain.has_room(self, kind: Int, size: Int) -> Bool {
+  @has_slab(kind, :partial) or @has_slab(kind, :empty) or @largest_block() * page_size >= size
+}
+
+// In pages, or 0 if none is free.
+fn Plain.largest_block(self) -> Int {
+  var largest = 0, size = 1
+  while @slabs_per_page().chunks(size).any(run => run == List.filled(size, 0)) {
+    largest = size
+    size *= 2
+  }
+
+  largest
 }
 
 fn Plain.slabs_per_page(self) -> List<Int> {

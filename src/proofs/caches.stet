@@ -23,9 +23,9 @@ pub proof fn object_is_in_its_block(caches: Caches, handle: Handle) {
 
   // The block is inside the pool.
   lent_blocks_are_apart(caches.pages, handle.page, handle.page)
-  if caches.is_live(handle) and caches.layout_at(handle.page) is some(layout) {
+  if caches.slab_of(handle) is some(slab) and caches.layout_at(handle.page) is some(usual) {
     // The layout puts the object inside the block.
-    objects_are_apart(layout, handle.slot, handle.slot)
+    objects_are_apart(usual.limited_to(slab.order), handle.slot, handle.slot)
   }
 }
 
@@ -52,7 +52,10 @@ pub proof fn live_objects_are_apart(caches: Caches, a: Handle, b: Handle) {
   // Objects of two slabs are in different blocks, and those of one slab are a stride apart.
   lent_blocks_are_apart(caches.pages, a.page, b.page)
   lent_blocks_are_apart(caches.pages, b.page, a.page)
-  if a.page == b.page and caches.layout_at(a.page) is some(layout) {
+  if a.page == b.page
+      and caches.slab_of(a) is some(slab)
+      and caches.layout_at(a.page) is some(usual) {
+    layout = usual.limited_to(slab.order)
     objects_are_apart(layout, a.slot, b.slot)
     objects_are_apart(layout, b.slot, a.slot)
   }
