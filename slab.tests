@@ -200,6 +200,7 @@ test "a cache's statistics count its own slabs and objects" {
   expect allocator.stats(pipes) == Stats {
     pages_per_slab: 2,
     objects_per_slab: 3,
+    pages_held: 12,
     objects_in_use: 10,
     full_slabs: 3,
     partial_slabs: 1,

@@ -66,8 +66,12 @@ type Cache { layout: Layout, lists: SlabLists, slabs_made: Int = 0, slabs_releas
 
 // What a cache holds now, and how many slabs have come and gone.
 pub data Stats {
+  // These two are for a slab of the usual size. Some of the cache's slabs may be smaller.
   pages_per_slab: Size,
   objects_per_slab: Size,
+
+  // In all of its slabs, including the empty ones.
+  pages_held: Int,
   objects_in_use: Size,
   full_slabs: Size,
   partial_slabs: Size,
@@ -118,7 +122,7 @@ pub type Caches {
         and slab.object_size == @caches[slab.cache].layout.object_size
         and slab.order <= @caches[slab.cache].layout.order
         and slab.slots.size == @caches[slab.cache].layout.capacity_in(slab.order)
-        and @pages.lent_size(page) == 1 << Int(slab.order)
+        and @pages.lent_size(page) == slab.page_count()
     } else {
       @pages.lent_size(page) == 0
     }
@@ -430,19 +434,31 @@ pub fn Caches.stats(self, id: CacheId) -> Stats {
   cache = @caches[id.index]
   full = @slabs_on(id, :full)
   partial = @slabs_on(id, :partial)
-  proof pigeonhole_in_range(full, page => Int(page), 0, 1 << 32)
-  proof pigeonhole_in_range(partial, page => Int(page), 0, 1 << 32)
-  prove every page in full + partial {
-    @slabs.has(page) and 0 <= @slabs.record(page).in_use <= max_capacity
+  empty = @slabs_on(id, :empty)
+  all = full + partial + empty
+
+  // No slab is on two lists, so there are too few for the sums to overflow.
+  prove every page in full { @occupancy(id, page) == :full }
+  prove every page in partial { @occupancy(id, page) == :partial }
+  prove every page in empty { @occupancy(id, page) == :empty }
+  prove every page in all { @starts_slab(page) and page < @pages.page_count }
+  proof joined_are_distinct(full, partial)
+  proof joined_are_distinct(full + partial, empty)
+  proof pigeonhole_in_range(all, page => Int(page), 0, 1 << 31)
+  prove every page in all {
+    @slabs.has(page)
+      and 0 <= @slabs.record(page).in_use <= max_capacity
+      and 0 <= @slabs.record(page).page_count() <= 1 << 31
   }
 
   Stats {
     pages_per_slab: cache.layout.page_count(),
     objects_per_slab: cache.layout.capacity,
-    objects_in_use: (full + partial).sum(page => @slabs.record(page).in_use),
+    pages_held: all.sum(page => @slabs.record(page).page_count()),
+    objects_in_use: all.sum(page => @slabs.record(page).in_use),
     full_slabs: full.size,
     partial_slabs: partial.size,
-    empty_slabs: @slabs_on(id, :empty).size,
+    empty_slabs: empty.size,
     slabs_made: cache.slabs_made,
     slabs_released: cache.slabs_released,
   }

@@ -100,6 +100,8 @@ internal inline fn Slab.free_slot(edit self, slot: u32) {
   @chain = proof_only(@chain + [Int(slot)])
 }
 
+pub fn Slab.page_count(self) -> Size { 1 << Int(@order) }
+
 pub fn Slab.is_full(self) -> Bool { @in_use == @slots.size }
 
 // Where one of the slab's objects starts, if the slab starts at this page.

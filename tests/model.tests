@@ -205,6 +205,8 @@ fn Plain.compare(self, allocator: Allocator<Plain>) {
   expect not @freed.any(handle => allocator.is_live(handle))
 
   for kind, cache in @caches {
+    held = @slabs.filter(each => each.kind == kind).sum(each => each.page_count)
+    expect allocator.stats(cache).pages_held == held
     for list in Occupancy.all {
       matching = @slabs.filter(each => each.kind == kind and each.occupancy() == list)
       expect allocator.slabs(cache, list).sorted() == matching.map(each => each.page).sorted()

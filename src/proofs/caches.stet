@@ -118,3 +118,9 @@ pub proof fn live_count_is_bounded(caches: Caches) {
   // The live count is the sum of one count for each page.
   prove every count in caches.counts { 0 <= count <= max_capacity }
 }
+
+proof fn joined_are_distinct(a: [Page], b: [Page]) {
+  require a.all_distinct(page => Int(page)) and b.all_distinct(page => Int(page))
+  require every page in b { not a.has(page) }
+  claim (a + b).all_distinct(page => Int(page))
+}
