@@ -139,17 +139,20 @@ fn free_one_and_keep_a_record(edit kernel: Kernel, edit allocator: Allocator<Ker
 }
 
 test "an owner is asked again if it allocates as many objects as it gives back" {
+  (task_size, task_count) = each((1024, 4), (16, 256))
   var allocator = Allocator<Kernel>.new(2), kernel = Kernel {}
   records = allocator.add_cache(Kind { name: "record", size: 8 })
-  kind = Kind<Kernel> { name: "task", size: 1024, reclaim: free_one_and_keep_a_record }
+  kind = Kind<Kernel> { name: "task", size: task_size, reclaim: free_one_and_keep_a_record }
   tasks = allocator.add_cache(kind)
   pipes = allocator.add_cache(Kind { name: "pipe", size: page_size })
   kernel.scratch = records
   _ = allocator.allocate(records, edit kernel)
-  kernel.spare["task"] = allocate_many(edit allocator, tasks, edit kernel, 4)
+  kernel.spare["task"] = allocate_many(edit allocator, tasks, edit kernel, task_count)
 
   expect allocator.allocate(pipes, edit kernel) succeeds
-  expect kernel.asked.size == 4 and allocator.stats(records).objects_in_use == 5
+  expect kernel.asked.size == task_count
+  expect allocator.stats(records).objects_in_use == task_count + 1
+  expect allocator.live_count() == task_count + 2
 }
 
 // Trades the task that has a page to itself for three records, which can then be spared in turn.

@@ -2,7 +2,7 @@
 // owners give them back, and whatever else their callbacks do.
 
 import random
-import slab { Allocator, CacheId, Handle, Kind, page_size }
+import slab { Allocator, CacheId, Handle, Kind, OutOfMemory, page_size }
 
 const sizes = [200, 1024, 2500, page_size]
 
@@ -65,4 +65,29 @@ test "an allocation is refused only when nobody has an object to spare" (
     // The rest stay in use for good.
     if rng.below(8) != 0 { kernel.spare[kind].push(handle) }
   }
+}
+
+// The owner of a pool's worth of the smallest objects.
+type Hoarder { cache: CacheId? = none, older: List<Handle> = [], asked: Int = 0 }
+
+// The new object takes the old one's place, so no room is ever made.
+fn renew_one(edit owner: Hoarder, edit allocator: Allocator<Hoarder>) {
+  owner.asked += 1
+  handle = owner.older.pop() else return
+  cache = owner.cache else panic("the test sets it")
+  expect allocator.free(handle) succeeds
+  expect allocator.allocate(cache, edit owner) succeeds
+}
+
+// That's the most rounds that such a pool could need, and over two million in the largest.
+test "an owner is asked until it has given back every object of a full pool, one at a time" {
+  page_count = each(1, 64, 4096)
+  var allocator = Allocator<Hoarder>.new(page_count), owner = Hoarder {}
+  cache = allocator.add_cache(Kind { name: "timer", size: 8, reclaim: renew_one })
+  object_count = page_count * page_size / 8
+  owner.cache = cache
+  owner.older = List.filled_by(object_count, _ => allocator.allocate(cache, edit owner))
+
+  expect allocator.allocate(cache, edit owner) fails OutOfMemory { name: "timer" }
+  expect owner.older.size == 0 and owner.asked == object_count + 1
 }
