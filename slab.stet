@@ -119,6 +119,9 @@ pub inline fn Allocator.allocate(edit self, cache: CacheId, edit kernel: Kernel)
   claim if (old self).caches.has_free_object(cache) { succeeds }
   claim if fails { @caches.is_exhausted(cache) }
 
+  // There's no limit on rounds of callbacks, in a pool of any size.
+  claim if fails and not old @is_reclaiming { @has_asked_enough(old @caches) }
+
   // Only a reclaim callback could change another object, and none is called if the cache has room.
   claim if (old self).caches.has_free_object(cache) {
     succeeds
@@ -138,6 +141,7 @@ pub inline fn Allocator.allocate(edit self, cache: CacheId, edit kernel: Kernel)
   loop {
     invariant @caches.has(cache)
     invariant identical(@caches, old @caches) or not (old self).caches.has_free_object(cache)
+    invariant identical(self, old self) or @caches.has_free_object(cache)
     decreases Int(not @caches.has_free_object(cache))
 
     if @caches.allocate(cache) is some(handle) {
@@ -156,6 +160,11 @@ pub fn Allocator.free(edit self, handle: Handle) fails NotInUse {
   claim if fails { identical(self, old self) } else { @caches.has_expired(handle) }
   claim every other: Handle {
     other == handle or @is_live(other) == (old self).is_live(other)
+  }
+
+  // Whatever a callback gives back counts toward another round.
+  claim if succeeds and @is_reclaiming {
+    @oldest_freed == min(old @oldest_freed, serial_of(handle))
   }
 
   claim @caches.keeps_objects(old @caches)
@@ -236,6 +245,7 @@ fn Allocator.make_room(edit self, cache: CacheId, edit kernel: Kernel) fails Out
   proved require @caches.has(cache) and not @caches.has_free_object(cache)
   claim @caches.has(cache)
   claim if succeeds { @caches.has_free_object(cache) } else { @caches.is_exhausted(cache) }
+  claim if fails and not old @is_reclaiming { @has_asked_enough(old @caches) }
 
   if @caches.may_grow(cache) and @grow(cache, edit kernel) { return }
 
@@ -267,8 +277,7 @@ fn Allocator.grow(edit self, cache: CacheId, edit kernel: Kernel) -> Bool {
   @make_slab(cache, edit kernel)
 }
 
-// Calls the reclaim callbacks in turn until the cache can supply an object. Its own goes first,
-// since one freed object is enough there, while another cache has to empty a whole slab.
+// Calls the reclaim callbacks in rounds until the cache can supply an object.
 //
 // It gives up after a round that didn't help. A round helps if it frees an object that's older than
 // this allocation, or else leaves fewer objects in use. Freeing just any object isn't enough, since
@@ -277,6 +286,7 @@ fn Allocator.reclaim(edit self, cache: CacheId, edit kernel: Kernel) -> Bool {
   proved require @caches.has(cache) and @caches.is_exhausted(cache)
   claim @caches.has(cache)
   claim if result { @caches.has_free_object(cache) } else { @caches.is_exhausted(cache) }
+  claim result or @has_asked_enough(old @caches)
 
   last_older_serial = @caches.last_serial
 
@@ -284,22 +294,13 @@ fn Allocator.reclaim(edit self, cache: CacheId, edit kernel: Kernel) -> Bool {
   var older_count = @live_count()
   loop {
     invariant @caches.has(cache) and @caches.is_exhausted(cache) and older_count >= 0
+    invariant older_count + Allocator.ask_round.calls.size >= old @caches.live_count
     decreases (older_count, @caches.live_count)
 
     proof live_count_is_bounded(@caches)
     live_before = @caches.live_count
     @oldest_freed = u64.max_value()
-    owner_count = @owners.size
-    for turn in Int(cache.index)..Int(cache.index) + owner_count {
-      invariant @owners.size >= owner_count and @caches.is_exhausted(cache)
-
-      index = if turn < owner_count { turn } else { turn - owner_count }
-      @ask_owner(index, proof_only(cache), edit kernel)
-
-      // The callback may have moved or released any slab, so the search starts afresh.
-      if @caches.has_room(cache) { return true }
-      if @caches.may_grow(cache) and @grow(cache, edit kernel) { return true }
-    }
+    if @ask_round(cache, edit kernel) { return true }
 
     if @oldest_freed <= last_older_serial and older_count > 0 {
       older_count -= 1
@@ -307,6 +308,28 @@ fn Allocator.reclaim(edit self, cache: CacheId, edit kernel: Kernel) -> Bool {
       return false
     }
   }
+}
+
+// Asks each owner once, unless the cache can supply an object before that. Its own goes first,
+// since one freed object is enough there, while another cache has to empty a whole slab.
+inline fn Allocator.ask_round(edit self, cache: CacheId, edit kernel: Kernel) -> Bool {
+  proved require @caches.has(cache) and @caches.is_exhausted(cache)
+  claim @caches.has(cache)
+  claim if result { @caches.has_free_object(cache) } else { @caches.is_exhausted(cache) }
+
+  owner_count = @owners.size
+  for turn in Int(cache.index)..Int(cache.index) + owner_count {
+    invariant @owners.size >= owner_count and @caches.is_exhausted(cache)
+
+    index = if turn < owner_count { turn } else { turn - owner_count }
+    @ask_owner(index, proof_only(cache), edit kernel)
+
+    // The callback may have moved or released any slab, so the search starts afresh.
+    if @caches.has_room(cache) { return true }
+    if @caches.may_grow(cache) and @grow(cache, edit kernel) { return true }
+  }
+
+  false
 }
 
 inline fn Allocator.ask_owner(
@@ -361,6 +384,13 @@ fn Allocator.release_a_slab(edit self, edit kernel: Kernel) -> Bool {
 
 // Whether an id is one that this allocator has given out.
 pub spec fn Allocator.has_cache(self, cache: CacheId) -> Bool { @caches.has(cache) }
+
+// Whether the last round of callbacks freed no object that's older than the allocation, or else
+// there have been more rounds than there were such objects.
+spec fn Allocator.has_asked_enough(self, before: Caches) -> Bool {
+  Allocator.ask_round called
+    and (@oldest_freed > before.last_serial or Allocator.ask_round.calls.size > before.live_count)
+}
 
 // No two live objects overlap, and each is aligned and inside the pool.
 pub proof fn live_objects_never_overlap<Kernel>(
