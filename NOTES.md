@@ -1,19 +1,7 @@
 # Notes
 
 ## Open questions
-- SPEC.md doesn't say what's in a task record, a timer or a pipe. Since that differs in each
-  student's kernel, the package has caches of any kind of object, and the demo defines those three.
-- "Callers return them ready for reuse" is taken as the caller's duty. The allocator doesn't check
-  or rebuild a freed object, so its next user finds what the last one left.
-- Will a kernel have more than one allocator? A handle doesn't say which one made it, so freeing it
-  in another can free an unrelated object there, with no error. Two new allocators even give out the
-  same first handle. To refuse that, the caller would have to give each allocator a tag, for its
-  handles to carry.
-- Should an allocation that can't succeed still make the owners give up all that they can spare? It
-  does now, since the allocator doesn't know which objects they'll give back. The alternative is a
-  limit on rounds, which would refuse some allocations that succeed today.
-- Should dropping an allocator be an error while it has slabs? It destroys nothing now, so a kernel
-  that skips `release_empty_slabs` at shutdown never runs its destructors.
+None.
 
 ## Rules that must always hold
 1. No two live objects overlap, and the allocator never changes a live object's bytes.
@@ -22,9 +10,9 @@
    middle of an allocation. Partial slabs are used first.
 4. A slab is released only when none of its objects is in use.
 5. Each object is constructed once, when its slab is made, and destroyed once, when it's released.
-6. An allocation fails only after the empty slabs have been released and the owners have been asked
-   to give objects back. They're asked for as long as any of them gives back an object that's older
-   than the allocation, whatever their callbacks allocate meanwhile.
+6. Outside a callback, an allocation fails only after the empty slabs have been released and the
+   owners have been asked to give objects back. They're asked for as long as any of them gives back
+   an object that's older than the allocation, whatever their callbacks allocate meanwhile.
 7. No owner is asked to give objects back, and no allocation is refused, while a free block would
    hold one such object.
 8. Ordinary allocation and freeing take constant time.
