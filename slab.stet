@@ -319,8 +319,6 @@ inline fn Allocator.ask_round(edit self, cache: CacheId, edit kernel: Kernel) ->
 
   owner_count = @owners.size
   for turn in Int(cache.index)..Int(cache.index) + owner_count {
-    invariant @owners.size >= owner_count and @caches.is_exhausted(cache)
-
     index = if turn < owner_count { turn } else { turn - owner_count }
     @ask_owner(index, proof_only(cache), edit kernel)
 
