@@ -202,6 +202,7 @@ pub fn Caches.has_room(self, id: CacheId) -> Bool {
 // Whether there's a free block for a slab of the cache's usual size.
 pub fn Caches.has_usual_block(self, id: CacheId) -> Bool {
   require @has(id)
+  claim result == (@layout_of(id) is some(usual) and @pages.has_block_of(usual.page_count()))
   claim if result { @has_block_for(id) }
 
   @pages.has_block(@caches[id.index].layout.order)
@@ -327,6 +328,10 @@ pub fn Caches.make_slab(edit self, id: CacheId, construct: fn(edit [u8])) -> Boo
   claim before visit_objects(_, page, layout) {
     not (old self).starts_slab(page) and (old self).is_best_layout(id, layout)
   } except [construct]
+
+  claim every visit_objects(_, page, layout) returned _ { @has_layout(page, layout) } except [
+    construct,
+  ]
 
   claim every page: Page {
     @starts_slab(page) == ((old self).starts_slab(page) or visit_objects(page: page) called)
