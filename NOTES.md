@@ -15,9 +15,17 @@ None.
    an object that's older than the allocation, whatever their callbacks allocate meanwhile.
 7. No owner is asked to give objects back, and no allocation is refused, while a free block would
    hold one such object.
-8. Ordinary allocation and freeing take constant time.
+8. Ordinary allocation and freeing take constant time. So do marking an object as spare, unmarking
+   it, asking whether it's spare, and each offer of a cache's own spare object.
+9. Only a live object that its owner marked before the allocation began is offered, and at most once
+   in that allocation. It loses its mark first, and the allocator never frees it itself.
+10. Nothing is offered while a free object, a usual slab or a smaller slab would do, by an
+    allocation inside a callback, or by releasing empty slabs.
+11. No reclaim callback is called, and no allocation outside a callback is refused, while there's
+    something to offer: a spare object of the cache's own, or a block whose objects are all spare.
+12. A handle that isn't live is never spare, and nor is a newly allocated object.
 
-These hold whatever the sizes of a cache's slabs.
+These hold whatever the sizes of a cache's slabs, with spare objects, and during eviction callbacks.
 
 ## Other rules
 - Under pressure, empty slabs are released one at a time, from the earliest cache that has one, and
@@ -29,6 +37,12 @@ These hold whatever the sizes of a cache's slabs.
   hold an object of more than two.
 - A constructor always starts from zeroed bytes, and can't fail.
 - A handle that's loaded from zeroed bytes is never live.
-- A cache that a reclaim callback adds isn't asked until the next round.
+- A cache that a callback adds during a round isn't asked until the next round.
+- Offers that come before the first reclaim callback are part of no round, so what they free doesn't
+  earn the owners a second one.
+- Marking a spare object in a callback changes nothing, so it can still be offered. Unmarking it and
+  marking it again makes a new mark, which the allocation under way ignores.
+- Whether a block still qualifies is judged when a callback returns, and not while it runs.
+- Pages at the end of the pool that don't make up a whole block are never cleared for one.
 - A size below 1, a page count outside its range, or a cache's id that the allocator doesn't have is
-  the caller's bug, and panics. So does a reclaim callback that replaces the allocator.
+  the caller's bug, and panics. So does a callback of either sort that replaces the allocator.
