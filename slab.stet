@@ -7,9 +7,10 @@ pub module
 
 import ./src/caches {
   Caches, bytes_follow_the_layout, live_count_is_bounded, live_objects_are_apart,
-  object_is_in_its_block, serial_of,
+  object_is_in_its_block, serial_of, spot_of,
 }
 import ./src/layout { Layout }
+import ./src/marks { Marks }
 import ./src/page_lists { Page, PageLists }
 import ./src/page_pool
 import ./src/slab_lists
@@ -50,6 +51,7 @@ fn spare_nothing<Kernel>(edit _kernel: Kernel, edit _allocator: Allocator<Kernel
 // It's unique because a copy would have a second owner for each object, and destroy it again.
 pub unique type Allocator<Kernel> {
   caches: Caches,
+  marks: Marks,
 
   // Each cache with its kind, by the cache's index.
   owners: List<Owner<Kernel>>,
@@ -82,7 +84,12 @@ OutOfMemory is Shown {
 pub fn Allocator.new(page_count: PageCount) -> Allocator<Kernel> {
   claim never panics
 
-  Allocator { caches: Caches.new(page_count), owners: [], is_reclaiming: false }
+  Allocator {
+    caches: Caches.new(page_count),
+    marks: Marks.new(page_count),
+    owners: [],
+    is_reclaiming: false,
+  }
 }
 
 // Adds a cache, which takes no pages until its first allocation. Use the id that it returns, and
@@ -154,7 +161,7 @@ pub inline fn Allocator.allocate(edit self, cache: CacheId, edit kernel: Kernel)
 }
 
 // Returns an object to its cache. Put it back in its constructed state first, because its next user
-// gets it as it is.
+// gets it as it is. If it was spare, that ends its mark.
 pub fn Allocator.free(edit self, handle: Handle) fails NotInUse {
   claim fails == not (old self).is_live(handle)
   claim if fails { identical(self, old self) } else { @caches.has_expired(handle) }
@@ -173,6 +180,24 @@ pub fn Allocator.free(edit self, handle: Handle) fails NotInUse {
 
   @caches.free(handle)
   if @is_reclaiming { @oldest_freed = min(@oldest_freed, serial_of(handle)) }
+  if @marks.count > 0 { @marks.remove(spot_of(handle)) }
+}
+
+// Says that the owner could do without an object, which stays in use for now. If it's spare
+// already, this changes nothing.
+pub fn Allocator.mark_spare(edit self, handle: Handle) fails NotInUse {
+  if not @is_live(handle) { fail NotInUse {} }
+  @marks.add(spot_of(handle))
+}
+
+// Says that the owner needs an object after all. If it isn't spare, this changes nothing.
+pub fn Allocator.unmark_spare(edit self, handle: Handle) fails NotInUse {
+  if not @is_live(handle) { fail NotInUse {} }
+  @marks.remove(spot_of(handle))
+}
+
+pub fn Allocator.is_spare(self, handle: Handle) -> Bool {
+  @is_live(handle) and @marks.has(spot_of(handle))
 }
 
 // Releases every empty slab, which destroys its objects. Call this at shutdown, after the last
@@ -220,7 +245,7 @@ pub fn Allocator.stats(self, cache: CacheId) -> Stats {
   require @caches.has(cache)
   claim never panics
 
-  @caches.stats(cache)
+  @caches.stats(cache, page => @marks.count_at(page))
 }
 
 // Returns the number of the first page of each slab on one of a cache's three lists.

@@ -10,6 +10,7 @@ import ./layout { Layout, Span, alignment, max_capacity, objects_are_apart, page
 import ./page_lists { Page, PageLists, no_list }
 import ./page_pool { Order, PageCount, PagePool, lent_blocks_are_apart }
 import ./slab_lists { Occupancy, SlabLists }
+import ./slab_marks { MarkCount }
 import ./slabs { Serial, Slab, max_serial }
 
 // Names one of an allocator's caches. They are numbered from 0, in the order they were added.
@@ -25,6 +26,11 @@ Handle is Equal
 
 // An older object has a lower serial. As a method, this would be open to the package's users.
 pub fn serial_of(handle: Handle) -> u64 { handle.serial }
+
+// Where an object is: its slab's first page, and its slot there.
+pub data Spot { page: Page, slot: u32 }
+
+pub fn spot_of(handle: Handle) -> Spot { Spot { page: handle.page, slot: handle.slot } }
 
 // How many bytes a handle takes when it's stored in an object.
 pub const handle_size = 16
@@ -73,6 +79,9 @@ pub data Stats {
   // In all of its slabs, including the empty ones.
   pages_held: Int,
   objects_in_use: Size,
+
+  // How many of those in use are marked as spare.
+  spare_objects: Size = 0,
   full_slabs: Size,
   partial_slabs: Size,
   empty_slabs: Size,
@@ -433,7 +442,7 @@ pub fn Caches.slabs_on(self, id: CacheId, occupancy: Occupancy) -> List<Page> {
 }
 
 // This walks the cache's lists, so that allocating and freeing have fewer counts to keep.
-pub fn Caches.stats(self, id: CacheId) -> Stats {
+pub fn Caches.stats(self, id: CacheId, count_marks: pure fn(Page) -> MarkCount) -> Stats {
   require @has(id)
 
   cache = @caches[id.index]
@@ -461,6 +470,7 @@ pub fn Caches.stats(self, id: CacheId) -> Stats {
     objects_per_slab: cache.layout.capacity,
     pages_held: all.sum(page => @slabs.record(page).page_count()),
     objects_in_use: all.sum(page => @slabs.record(page).in_use),
+    spare_objects: all.sum(page => count_marks(page)),
     full_slabs: full.size,
     partial_slabs: partial.size,
     empty_slabs: empty.size,

@@ -1,0 +1,26 @@
+// Which of one slab's objects are marked as spare.
+
+import ./layout { max_capacity }
+
+pub type MarkCount = Int where 0 <= it <= max_capacity
+
+// Marks are numbered from 1, in the order they were made. A slot with no mark has the number 0.
+pub data Mark { number: Int = 0 }
+
+// The list only reaches as far as a slot has been marked, so it costs nothing until one is.
+pub type SlabMarks { pub readonly slots: List<Mark>, pub readonly count: MarkCount }
+
+pub fn SlabMarks.new() -> SlabMarks { SlabMarks { slots: [], count: 0 } }
+
+pub fn SlabMarks.number(self, slot: Int) -> Int { @slots.get(slot)?.number else 0 }
+
+internal fn SlabMarks.add(edit self, slot: u32, mark: Mark) {
+  @slots.grow_to(Int(slot) + 1, Mark {})
+  @slots[slot] = mark
+  @count += 1
+}
+
+internal fn SlabMarks.remove(edit self, slot: u32) {
+  @slots[slot].number = 0
+  @count -= 1
+}
