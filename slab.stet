@@ -6,7 +6,7 @@
 pub module
 
 import ./src/caches {
-  Caches, bytes_follow_the_layout, live_count_is_bounded, live_objects_are_apart,
+  Caches, Spot, bytes_follow_the_layout, live_count_is_bounded, live_objects_are_apart,
   object_is_in_its_block, serial_of, spot_of,
 }
 import ./src/layout { Layout }
@@ -43,10 +43,16 @@ pub data Kind<Kernel> {
   // fail. A few at a time will do, since it's called again as long as that helps. It may use any of
   // the allocator's methods, but mustn't replace the allocator.
   reclaim: fn(edit Kernel, edit Allocator<Kernel>) = spare_nothing,
+
+  // Is offered a spare object that would help such an allocation, before any `reclaim` is called.
+  // The object has just lost its mark, and this frees it or keeps it. It may do all that `reclaim`
+  // may.
+  evict: fn(edit Kernel, edit Allocator<Kernel>, Handle) = keep,
 }
 
 fn leave_as_is<Kernel>(edit _kernel: Kernel, edit _object: [u8]) {}
 fn spare_nothing<Kernel>(edit _kernel: Kernel, edit _allocator: Allocator<Kernel>) {}
+fn keep<Kernel>(edit _kernel: Kernel, edit _allocator: Allocator<Kernel>, _handle: Handle) {}
 
 // It's unique because a copy would have a second owner for each object, and destroy it again.
 pub unique type Allocator<Kernel> {
@@ -55,6 +61,8 @@ pub unique type Allocator<Kernel> {
 
   // Each cache with its kind, by the cache's index.
   owners: List<Owner<Kernel>>,
+
+  // Whether an allocation has got as far as callbacks, of either sort.
   is_reclaiming: Bool,
 
   // The lowest serial that has been freed in this round of reclaim callbacks.
@@ -111,13 +119,15 @@ pub fn Allocator.add_cache(edit self, take kind: Kind<Kernel>) -> CacheId fails 
     else fail ObjectTooLarge { name: kind.name, size: kind.size }
 
   cache = @caches.add(chosen)
+  @marks.add_cache()
   @owners.push(Owner { cache, kind })
   cache
 }
 
 // Hands out a constructed object. If that takes a new slab and there's no room for one, it releases
-// the other caches' empty slabs, then tries a smaller slab, and then calls the reclaim callbacks.
-// So those may free any object that `kernel` lets them find.
+// the other caches' empty slabs, then tries a smaller slab, then offers spare objects to their
+// owners, and then calls the reclaim callbacks. So a callback may free any object that `kernel`
+// lets it find.
 pub inline fn Allocator.allocate(edit self, cache: CacheId, edit kernel: Kernel) -> Handle
     fails OutOfMemory {
   require @caches.has(cache)
@@ -183,11 +193,11 @@ pub fn Allocator.free(edit self, handle: Handle) fails NotInUse {
   if @marks.count > 0 { @marks.remove(spot_of(handle)) }
 }
 
-// Says that the owner could do without an object, which stays in use for now. If it's spare
-// already, this changes nothing.
+// Says that the owner could do without an object, so that it may be offered to its kind's `evict`
+// when pages run short. It stays in use. If it's spare already, this changes nothing.
 pub fn Allocator.mark_spare(edit self, handle: Handle) fails NotInUse {
-  if not @is_live(handle) { fail NotInUse {} }
-  @marks.add(spot_of(handle))
+  cache = @caches.cache_of(handle) else fail NotInUse {}
+  @marks.add(cache, spot_of(handle))
 }
 
 // Says that the owner needs an object after all. If it isn't spare, this changes nothing.
@@ -302,7 +312,8 @@ fn Allocator.grow(edit self, cache: CacheId, edit kernel: Kernel) -> Bool {
   @make_slab(cache, edit kernel)
 }
 
-// Calls the reclaim callbacks in rounds until the cache can supply an object.
+// Offers spare objects, and then calls the reclaim callbacks in rounds, until the cache can supply
+// an object.
 //
 // It gives up after a round that didn't help. A round helps if it frees an object that's older than
 // this allocation, or else leaves fewer objects in use. Freeing just any object isn't enough, since
@@ -317,6 +328,9 @@ fn Allocator.reclaim(edit self, cache: CacheId, edit kernel: Kernel) -> Bool {
 
   // At most this many of the older objects are still in use.
   var older_count = @live_count()
+
+  @marks.start_offers()
+  if @offer_spares(cache, edit kernel) { return true }
   loop {
     invariant @caches.has(cache) and @caches.is_exhausted(cache) and older_count >= 0
     invariant older_count + Allocator.ask_round.calls.size >= old @caches.live_count
@@ -346,13 +360,36 @@ inline fn Allocator.ask_round(edit self, cache: CacheId, edit kernel: Kernel) ->
   for turn in Int(cache.index)..Int(cache.index) + owner_count {
     index = if turn < owner_count { turn } else { turn - owner_count }
     @ask_owner(index, proof_only(cache), edit kernel)
-
-    // The callback may have moved or released any slab, so the search starts afresh.
-    if @caches.has_room(cache) { return true }
-    if @caches.may_grow(cache) and @grow(cache, edit kernel) { return true }
+    if @find_room(cache, edit kernel) or @offer_spares(cache, edit kernel) { return true }
   }
 
   false
+}
+
+// Offers spare objects until the cache can supply an object. Returns false if there's nothing left
+// to offer before then.
+fn Allocator.offer_spares(edit self, cache: CacheId, edit kernel: Kernel) -> Bool {
+  loop {
+    spot = @marks.oldest(cache) else return false
+    @offer(spot, edit kernel)
+    if @find_room(cache, edit kernel) { return true }
+  }
+}
+
+// A callback may have moved or released any slab, so after each one the search starts afresh.
+inline fn Allocator.find_room(edit self, cache: CacheId, edit kernel: Kernel) -> Bool {
+  @caches.has_room(cache) or (@caches.may_grow(cache) and @grow(cache, edit kernel))
+}
+
+fn Allocator.offer(edit self, spot: Spot, edit kernel: Kernel) {
+  handle = @caches.handle_at(spot) else panic("a spare object is live")
+  owner = @caches.cache_of(handle) else panic("a live object has a cache")
+  @marks.remove(spot)
+
+  owner_count = @owners.size
+  evict = @owners[owner.index].kind.evict
+  evict(edit kernel, edit self, handle)
+  @check_not_replaced(owner_count)
 }
 
 inline fn Allocator.ask_owner(
@@ -370,12 +407,15 @@ inline fn Allocator.ask_owner(
   owner_count = @owners.size
   reclaim = @owners[index].kind.reclaim
   reclaim(edit kernel, edit self)
+  @check_not_replaced(owner_count)
+}
 
-  // Any other allocator would hand out the same handles again, and might not have this cache.
+// Any other allocator would hand out the same handles again, and might not have the needy cache.
+inline fn Allocator.check_not_replaced(self, owner_count: Int) {
   if not @is_reclaiming or @owners.size < owner_count { allocator_was_replaced() }
 }
 
-fn allocator_was_replaced() -> never { panic("a reclaim callback replaced the allocator") }
+fn allocator_was_replaced() -> never { panic("a callback replaced the allocator") }
 
 fn Allocator.make_slab(edit self, cache: CacheId, edit kernel: Kernel) -> Bool {
   proved require @caches.has(cache) and not @caches.has_free_object(cache)

@@ -412,6 +412,19 @@ pub fn Caches.release_slab(edit self, id: CacheId, destroy: fn(edit [u8])) -> Bo
 
 pub fn Caches.is_live(self, handle: Handle) -> Bool { @slab_of(handle) is not none }
 
+// Returns the cache that a live object came from.
+pub fn Caches.cache_of(self, handle: Handle) -> CacheId? {
+  slab = try @slab_of(handle)
+  CacheId { index: slab.cache }
+}
+
+// Returns the handle of the object that's in use at a spot, if one is.
+pub fn Caches.handle_at(self, spot: Spot) -> Handle? {
+  if not @slabs.has(spot.page) { return none }
+  serial = try @slabs.record(spot.page).slots.get(spot.slot)
+  if serial <= max_serial { Handle { page: spot.page, slot: spot.slot, serial } } else { none }
+}
+
 // Returns where a live object starts, in bytes from the start of the pool.
 pub fn Caches.address(self, handle: Handle) -> Size? {
   claim if @is_live(handle) {
