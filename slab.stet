@@ -9,6 +9,7 @@ import ./src/caches {
   Caches, Spot, bytes_follow_the_layout, live_count_is_bounded, live_objects_are_apart,
   object_is_in_its_block, serial_of, spot_of,
 }
+import ./src/clearing { Block, choose_block }
 import ./src/layout { Layout }
 import ./src/marks { Marks }
 import ./src/page_lists { Page, PageLists }
@@ -369,11 +370,24 @@ inline fn Allocator.ask_round(edit self, cache: CacheId, edit kernel: Kernel) ->
 // Offers spare objects until the cache can supply an object. Returns false if there's nothing left
 // to offer before then.
 fn Allocator.offer_spares(edit self, cache: CacheId, edit kernel: Kernel) -> Bool {
-  loop {
-    spot = @marks.oldest(cache) else return false
+  var block: Block? = none
+  while @marks.offerable_count > 0 {
+    spot = @marks.oldest(cache) else @next_to_clear(cache, edit block) else return false
     @offer(spot, edit kernel)
     if @find_room(cache, edit kernel) { return true }
   }
+
+  false
+}
+
+// Returns the next object of the block that's being cleared, after choosing another block if that
+// one no longer qualifies.
+fn Allocator.next_to_clear(self, cache: CacheId, edit block: Block?) -> Spot? {
+  if block?.count_offers(@caches, @marks) is none {
+    block = choose_block(@caches, @marks, @caches.fewest_pages(cache))
+  }
+
+  block?.first_offer(@marks)
 }
 
 // A callback may have moved or released any slab, so after each one the search starts afresh.

@@ -226,6 +226,13 @@ pub fn Caches.may_grow(self, id: CacheId) -> Bool {
   @largest_block_for(id) is not none or @search_start < @caches.size
 }
 
+// How many pages are in the smallest block that holds one of a cache's objects.
+pub fn Caches.fewest_pages(self, id: CacheId) -> PageCount {
+  require @has(id)
+
+  @caches[id.index].layout.fewest_pages()
+}
+
 // Returns the first cache that has an empty slab, if any has.
 pub fn Caches.find_empty_slab(edit self) -> CacheId? {
   claim if result is some(id) { @has(id) and @has_slab(id, :empty) } else { not @has_empty_slab() }
@@ -423,6 +430,11 @@ pub fn Caches.handle_at(self, spot: Spot) -> Handle? {
   if not @slabs.has(spot.page) { return none }
   serial = try @slabs.record(spot.page).slots.get(spot.slot)
   if serial <= max_serial { Handle { page: spot.page, slot: spot.slot, serial } } else { none }
+}
+
+// How many objects are in use in the slab that starts at a page, or 0 if none does.
+pub fn Caches.in_use_at(self, page: Page) -> Int {
+  if @slabs.has(page) { @slabs.record(page).in_use } else { 0 }
 }
 
 // Returns where a live object starts, in bytes from the start of the pool.

@@ -76,6 +76,13 @@ pub fn stride_for(object_size: Span) -> Int { (object_size + alignment - 1) & ~(
 
 pub fn Layout.page_count(self) -> Size { 1 << @order }
 
+// How many pages are in the smallest block that holds one object.
+pub fn Layout.fewest_pages(self) -> PageCount {
+  var order = @order
+  while order > 0 and @fits_in(order - 1) { order -= 1 }
+  1 << order
+}
+
 // How far an object is from the start of its slab, in bytes.
 pub fn Layout.offset(self, slot: Size) -> Int { slot * @stride }
 
