@@ -6,8 +6,21 @@
 import random
 import slab { Allocator, CacheId, Handle, Kind, Occupancy, page_size }
 
-type Action = allocate(u16) | free(u16) | release_empty_slabs | look
-type Step = now(Action) | when_asked(Action)
+type Action =
+  | allocate(u16)
+  | free(u16)
+  | mark(u16)
+  | unmark(u16)
+  | mark_all
+  | release_empty_slabs
+  | look
+
+// What an owner does with an offer, and what else it does then. Unless a step says otherwise, it
+// just frees the object.
+type Verdict = free | keep | keep_and_mark
+data Answer { verdict: Verdict = :free, action: Action? = none }
+
+type Step = now(Action) | when_asked(Action) | when_offered(Answer)
 
 type Event =
   | allocated(Int)
@@ -15,6 +28,7 @@ type Event =
   | constructed(Int)
   | destroyed(Int)
   | asked(Int)
+  | offered(Int, Int)
   | listed(List<Int>)
   | counted(Int)
 
@@ -30,6 +44,7 @@ type Kernel {
   caches: List<CacheId> = [],
   live: List<Handle> = [],
   pending: List<Action> = [],
+  answers: List<Answer> = [],
   last_number: u8 = 0,
   story: List<Event> = [],
 }
@@ -48,6 +63,22 @@ fn reclaim(edit kernel: Kernel, edit allocator: Allocator<Kernel>, kind: Int) {
   if kernel.pending.pop() is some(action) { kernel.perform(edit allocator, action) }
 }
 
+fn evict(edit kernel: Kernel, edit allocator: Allocator<Kernel>, handle: Handle, kind: Int) {
+  kernel.story.push(:offered(kind, allocator.address(handle) else panic("it's live")))
+  expect not allocator.is_spare(handle)
+  answer = kernel.answers.pop() else Answer {}
+  match answer.verdict {
+    :free => {
+      at = kernel.live.find(handle) else panic("it's live")
+      expect allocator.free(kernel.live.swap_remove(at)) succeeds
+    }
+    :keep => {}
+    :keep_and_mark => { expect allocator.mark_spare(handle) succeeds }
+  }
+
+  if answer.action is some(action) { kernel.perform(edit allocator, action) }
+}
+
 fn Kernel.perform(edit self, edit allocator: Allocator<Kernel>, action: Action) {
   match action {
     :allocate(pick) => {
@@ -61,13 +92,22 @@ fn Kernel.perform(edit self, edit allocator: Allocator<Kernel>, action: Action) 
     :free(pick) => if not @live.is_empty() {
       expect allocator.free(@live.swap_remove(Int(pick) % @live.size)) succeeds
     }
+    :mark(pick) => if not @live.is_empty() {
+      expect allocator.mark_spare(@live[Int(pick) % @live.size]) succeeds
+    }
+    :unmark(pick) => if not @live.is_empty() {
+      expect allocator.unmark_spare(@live[Int(pick) % @live.size]) succeeds
+    }
+    :mark_all => for handle in @live { expect allocator.mark_spare(handle) succeeds }
     :release_empty_slabs => allocator.release_empty_slabs(edit self)
     :look => {
       for cache in @caches {
         for list in Occupancy.all { @story.push(:listed(allocator.slabs(cache, list))) }
         @story.push(:counted(allocator.stats(cache).objects_in_use))
+        @story.push(:counted(allocator.stats(cache).spare_objects))
       }
 
+      @story.push(:listed(@live.map(handle => Int(allocator.is_spare(handle)))))
       @story.push(:counted(allocator.live_count()))
       @story.push(:counted(allocator.free_pages()))
     }
@@ -78,14 +118,27 @@ fn Kernel.perform(edit self, edit allocator: Allocator<Kernel>, action: Action) 
 
 data PlainSlab { page: Int, order: Int, numbers: List<u8>, free_slots: List<Int> }
 data PlainCache { size: Int, usual_order: Int, lists: [List<PlainSlab>; 3] = [[], [], []] }
-data PlainObject { kind: Int, page: Int, slot: Int, is_older: Bool = false }
+
+data PlainObject {
+  kind: Int,
+  page: Int,
+  slot: Int,
+  marked_at: Int? = none,
+
+  // Whether it was in use when the allocation began, and whether it has been spare ever since.
+  is_older: Bool = false,
+  can_offer: Bool = false,
+}
 
 type Plain {
+  page_count: Int,
   caches: List<PlainCache> = [],
   free_blocks: List<List<Int>> = List.filled(32, List<Int>()),
   is_reclaiming: Bool = false,
   live: List<PlainObject> = [],
+  marks_made: Int = 0,
   pending: List<Action> = [],
+  answers: List<Answer> = [],
   last_number: u8 = 0,
   story: List<Event> = [],
 }
@@ -166,8 +219,92 @@ fn Plain.find_object(edit self, kind: Int) -> PlainObject? {
   }
 }
 
+fn Plain.address(self, object: PlainObject) -> Int {
+  object.page * page_size + object.slot * @caches[object.kind].size.round_up(8)
+}
+
+fn Plain.free(edit self, at: Int) {
+  object = @live.swap_remove(at)
+  @caches[object.kind].change(object.page, (edit each) => each.free_slots.push(object.slot))
+}
+
+fn Plain.mark(edit self, at: Int) {
+  @marks_made += 1
+  if @live[at].marked_at is none { @live[at].marked_at = @marks_made }
+}
+
+fn Plain.unmark(edit self, at: Int) {
+  @live[at].marked_at = none
+  @live[at].can_offer = false
+}
+
+// Returns all the live objects in every slab that overlaps a block.
+fn Plain.objects_of(self, start: Int, size: Int) -> List<PlainObject> {
+  var overlapping = List<Int>()
+  for cache in @caches {
+    for list in cache.lists {
+      for each in list {
+        if each.page < start + size and start < each.page + (1 << each.order) {
+          overlapping.push(each.page)
+        }
+      }
+    }
+  }
+
+  @live.filter(object => overlapping.has(object.page))
+}
+
+fn Plain.qualifies(self, start: Int, size: Int) -> Bool {
+  @objects_of(start, size).all(object => object.can_offer)
+}
+
+fn Plain.next_offer(self, kind: Int, edit block: Int?) -> PlainObject? {
+  spare = @live.filter(object => object.can_offer)
+  if spare.is_empty() { return none }
+  own = spare.filter(object => object.kind == kind)
+  if own.min_by(object => object.marked_at else panic("it's spare")) is some(oldest) {
+    return oldest
+  }
+
+  var size = 1
+  while size * page_size < @caches[kind].size { size *= 2 }
+  if not (block is some(current) and @qualifies(current, size)) {
+    block = List
+      .filled_by(@page_count / size, index => index * size)
+      .filter(start => @qualifies(start, size))
+      .min_by(start => (@objects_of(start, size).size, start))
+  }
+
+  @objects_of(try block, size).min_by(object => @address(object))
+}
+
+fn Plain.evict_object(edit self, kind: Int) -> PlainObject? {
+  var block: Int? = none
+  loop {
+    offered = try @next_offer(kind, edit block)
+    at = @live.find(offered) else panic("it's live")
+    @unmark(at)
+    @story.push(:offered(offered.kind, @address(offered)))
+
+    answer = @answers.pop() else Answer {}
+    match answer.verdict {
+      :free => @free(at)
+      :keep => {}
+      :keep_and_mark => @mark(at)
+    }
+
+    if answer.action is some(action) { @perform(action) }
+    if @find_object(kind) is some(object) { return object }
+  }
+}
+
 fn Plain.reclaim_object(edit self, kind: Int) -> PlainObject? {
-  for edit object in @live { object.is_older = true }
+  for edit object in @live {
+    object.is_older = true
+    object.can_offer = object.marked_at is not none
+  }
+
+  if @evict_object(kind) is some(object) { return object }
   loop {
     live_before = @live.size
     older_before = @live.count(object => object.is_older)
@@ -175,6 +312,7 @@ fn Plain.reclaim_object(edit self, kind: Int) -> PlainObject? {
       @story.push(:asked((kind + turn) % @caches.size))
       if @pending.pop() is some(action) { @perform(action) }
       if @find_object(kind) is some(object) { return object }
+      if @evict_object(kind) is some(object) { return object }
     }
 
     older_now = @live.count(object => object.is_older)
@@ -194,21 +332,23 @@ fn Plain.perform(edit self, action: Action) {
       }
 
       object = found else return @story.push(:refused)
-      offset = object.slot * @caches[kind].size.round_up(8)
-      @story.push(:allocated(object.page * page_size + offset))
+      @story.push(:allocated(@address(object)))
       @live.push(object)
     }
-    :free(pick) => if not @live.is_empty() {
-      object = @live.swap_remove(Int(pick) % @live.size)
-      @caches[object.kind].change(object.page, (edit each) => each.free_slots.push(object.slot))
-    }
+    :free(pick) => if not @live.is_empty() { @free(Int(pick) % @live.size) }
+    :mark(pick) => if not @live.is_empty() { @mark(Int(pick) % @live.size) }
+    :unmark(pick) => if not @live.is_empty() { @unmark(Int(pick) % @live.size) }
+    :mark_all => for at in 0..@live.size { @mark(at) }
     :release_empty_slabs => while @release_a_slab() {}
     :look => {
       for kind, cache in @caches {
         for list in cache.lists { @story.push(:listed(list.map(each => each.page).reversed())) }
-        @story.push(:counted(@live.count(object => object.kind == kind)))
+        own = @live.filter(object => object.kind == kind)
+        @story.push(:counted(own.size))
+        @story.push(:counted(own.count(object => object.marked_at is not none)))
       }
 
+      @story.push(:listed(@live.map(object => Int(object.marked_at is not none))))
       var free_pages = 0
       for order, blocks in @free_blocks { free_pages += blocks.size << order }
       @story.push(:counted(@live.size))
@@ -219,7 +359,9 @@ fn Plain.perform(edit self, action: Action) {
 
 // Returns the story that both told.
 fn compare(page_count: Int, sizes: [Int], steps: [Step]) -> List<Event> {
-  var allocator = Allocator<Kernel>.new(page_count), kernel = Kernel {}, plain = Plain {}
+  var allocator = Allocator<Kernel>.new(page_count)
+  var kernel = Kernel {}
+  var plain = Plain { page_count }
   for page in 0..page_count { plain.give_back(page, 0) }
   for kind, size in sizes {
     cache = allocator.add_cache(Kind {
@@ -228,6 +370,7 @@ fn compare(page_count: Int, sizes: [Int], steps: [Step]) -> List<Event> {
       construct,
       destroy,
       reclaim: reclaim(_, _, kind),
+      evict: evict(_, _, _, kind),
     })
 
     usual_order = allocator.stats(cache).pages_per_slab.trailing_zeros()
@@ -245,6 +388,10 @@ fn compare(page_count: Int, sizes: [Int], steps: [Step]) -> List<Event> {
       :when_asked(action) => {
         kernel.pending.push(action)
         plain.pending.push(action)
+      }
+      :when_offered(answer) => {
+        kernel.answers.push(answer)
+        plain.answers.push(answer)
       }
     }
 
@@ -273,6 +420,36 @@ fn busy_steps(seed: Int, phase_count: Int, phase_steps: Int) -> List<Step> {
   })
 }
 
+fn any_action(edit rng: random.Rng) -> Action {
+  pick = u16(rng.below(1 << 16))
+  match rng.below(12) {
+    0..=1 => :allocate(pick)
+    2..=6 => :free(pick)
+    7 => :mark(pick)
+    8 => :unmark(pick)
+    9 => :mark_all
+    10 => :release_empty_slabs
+    else => :look
+  }
+}
+
+// These keep a pool full, with most of its objects spare, so that many blocks qualify or nearly do.
+fn sparing_steps(seed: Int, count: Size) -> List<Step> {
+  var rng = random.new(seed)
+  List<Step>.filled_by(count, _ => {
+    pick = u16(rng.below(1 << 16))
+    match rng.below(20) {
+      0..=8 => :now(:allocate(pick))
+      9 => :now(:mark_all)
+      10..=11 => :now(:unmark(pick))
+      12..=13 => :now(any_action(edit rng))
+      14..=16 => :when_asked(any_action(edit rng))
+      17..=18 => :when_offered(Answer { action: any_action(edit rng) })
+      else => :when_offered(Answer { verdict: Verdict.all[pick % 3], action: any_action(edit rng) })
+    }
+  })
+}
+
 type SmallPool = Int where 4 <= it <= 70
 type SmallSize = Int where 1 <= it <= 4 * page_size
 type Sizes = List<SmallSize> where 1 <= it.size <= 6
@@ -283,6 +460,23 @@ test "any steps get the plain answers" (page_count: SmallPool, sizes: Sizes, ste
 
 test "a busy pool gets the plain answers" (page_count: SmallPool, sizes: Sizes, seed: u32) {
   _ = compare(page_count, sizes, busy_steps(seed, 8, 60))
+}
+
+test "a pool of spare objects gets the plain answers" (
+  page_count: SmallPool,
+  sizes: Sizes,
+  seed: u32,
+) {
+  _ = compare(page_count, sizes, sparing_steps(seed, 400))
+}
+
+test "spare objects in slabs of many sizes get the plain answers" {
+  sizes = [256, 1500, 2500, 4096, 4112, 9000]
+  story = compare(each(4, 7, 16, 37, 64), sizes, sparing_steps(each(1, 2), 4000))
+  expect story.has(:refused)
+  for kind in 0..sizes.size {
+    expect story.any(event => event is :offered(owner, _) and owner == kind)
+  }
 }
 
 test "tasks, timers and pipes get the plain answers" {
