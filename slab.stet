@@ -9,7 +9,7 @@ import ./src/caches {
   Caches, Spot, bytes_follow_the_layout, live_count_is_bounded, live_objects_are_apart,
   object_is_in_its_block, serial_of, spot_of,
 }
-import ./src/clearing { Block, choose_block }
+import ./src/clearing { Block, choose_block, note_freed }
 import ./src/layout { Layout }
 import ./src/marks { Marks }
 import ./src/page_lists { Page, PageLists }
@@ -68,6 +68,9 @@ pub unique type Allocator<Kernel> {
 
   // The lowest serial that has been freed in this round of reclaim callbacks.
   oldest_freed: u64 = u64.max_value(),
+
+  // No block of this many pages qualifies for clearing. It's 0 if that isn't known of any size.
+  fruitless_size: Size = 0,
 }
   claim @owners.size == @caches.count()
   claim every index, owner in @owners {
@@ -191,7 +194,7 @@ pub fn Allocator.free(edit self, handle: Handle) fails NotInUse {
 
   @caches.free(handle)
   if @is_reclaiming { @oldest_freed = min(@oldest_freed, serial_of(handle)) }
-  if @marks.count > 0 { @marks.remove(spot_of(handle)) }
+  if @marks.count > 0 and note_freed(@caches, edit @marks, spot_of(handle)) { @fruitless_size = 0 }
 }
 
 // Says that the owner could do without an object, so that it may be offered to its kind's `evict`
@@ -331,6 +334,7 @@ fn Allocator.reclaim(edit self, cache: CacheId, edit kernel: Kernel) -> Bool {
   var older_count = @live_count()
 
   @marks.start_offers()
+  @fruitless_size = 0
   if @offer_spares(cache, edit kernel) { return true }
   loop {
     invariant @caches.has(cache) and @caches.is_exhausted(cache) and older_count >= 0
@@ -369,25 +373,52 @@ inline fn Allocator.ask_round(edit self, cache: CacheId, edit kernel: Kernel) ->
 
 // Offers spare objects until the cache can supply an object. Returns false if there's nothing left
 // to offer before then.
-fn Allocator.offer_spares(edit self, cache: CacheId, edit kernel: Kernel) -> Bool {
-  var block: Block? = none
+inline fn Allocator.offer_spares(edit self, cache: CacheId, edit kernel: Kernel) -> Bool {
   while @marks.offerable_count > 0 {
-    spot = @marks.oldest(cache) else @next_to_clear(cache, edit block) else return false
-    @offer(spot, edit kernel)
-    if @find_room(cache, edit kernel) { return true }
+    if @marks.oldest(cache) is some(spot) {
+      @offer(spot, edit kernel)
+      if @find_room(cache, edit kernel) { return true }
+    } else {
+      block = @block_to_clear(cache) else return false
+      if @clear_block(block, cache, edit kernel) { return true }
+    }
   }
 
   false
 }
 
-// Returns the next object of the block that's being cleared, after choosing another block if that
-// one no longer qualifies.
-fn Allocator.next_to_clear(self, cache: CacheId, edit block: Block?) -> Spot? {
-  if block?.count_offers(@caches, @marks) is none {
-    block = choose_block(@caches, @marks, @caches.fewest_pages(cache))
+// This searches the whole pool, so it remembers a search that found nothing. Otherwise every
+// reclaim callback would be followed by another.
+fn Allocator.block_to_clear(edit self, cache: CacheId) -> Block? {
+  size = @caches.fewest_pages(cache)
+  if size == @fruitless_size { return none }
+
+  block = choose_block(@caches, @marks, size)
+  if block is none { @fruitless_size = size }
+  block
+}
+
+// Offers a block's objects in order of address, until the cache can supply an object. Returns false
+// if the block stops qualifying before then.
+fn Allocator.clear_block(edit self, block: Block, cache: CacheId, edit kernel: Kernel) -> Bool {
+  for page in block.start..block.end {
+    while @marks.first_offerable(page) is some(spot) {
+      serial_before = @caches.last_serial
+      offerable_before = @marks.offerable_count
+      @offer(spot, edit kernel)
+      if @find_room(cache, edit kernel) { return true }
+
+      // A block can be as large as the pool, so it's only gone through again if the owner did
+      // something that could spoil it: keep the object, allocate one, or end another's mark.
+      may_be_spoiled = @caches.handle_at(spot) is not none
+        or @caches.last_serial != serial_before
+        or @marks.offerable_count != offerable_before - 1
+
+      if may_be_spoiled and block.count_offers(@caches, @marks) is none { return false }
+    }
   }
 
-  block?.first_offer(@marks)
+  false
 }
 
 // A callback may have moved or released any slab, so after each one the search starts afresh.

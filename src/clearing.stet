@@ -41,11 +41,10 @@ pub fn Block.count_offers(self, caches: Caches, marks: Marks) -> Int? {
   if count > 0 { count } else { none }
 }
 
-// Returns the block's first object that can be offered, in order of address.
-pub fn Block.first_offer(self, marks: Marks) -> Spot? {
-  for page in @start..@end {
-    if marks.first_offerable(page) is some(spot) { return spot }
-  }
-
-  none
+// Ends any mark of an object that has just been freed. Returns whether a block may have come to
+// qualify, because that was its slab's last object that couldn't be offered.
+pub fn note_freed(caches: Caches, edit marks: Marks, spot: Spot) -> Bool {
+  was_in_the_way = not marks.can_offer(spot)
+  marks.remove(spot)
+  was_in_the_way and marks.offerable_at(spot.page) == caches.in_use_at(spot.page)
 }
