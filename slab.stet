@@ -66,6 +66,10 @@ pub unique type Allocator<Kernel> {
   // Whether an allocation has got as far as callbacks, of either sort.
   is_reclaiming: Bool,
 
+  // It's set while reclaiming, and while any object is spare, so that an ordinary `free` has just
+  // one thing to test. The first `free` that finds neither clears it.
+  watches_frees: Bool = false,
+
   // The lowest serial that has been freed in this round of reclaim callbacks.
   oldest_freed: u64 = u64.max_value(),
 
@@ -193,14 +197,18 @@ pub fn Allocator.free(edit self, handle: Handle) fails NotInUse {
   claim never allocates
 
   @caches.free(handle)
+  if not @watches_frees { return }
+
+  @watches_frees = @is_reclaiming or @marks.count > 0
   if @is_reclaiming { @oldest_freed = min(@oldest_freed, serial_of(handle)) }
-  if @marks.count > 0 and note_freed(@caches, edit @marks, spot_of(handle)) { @fruitless_size = 0 }
+  if note_freed(@caches, edit @marks, spot_of(handle)) { @fruitless_size = 0 }
 }
 
 // Says that the owner could do without an object, so that it may be offered to its kind's `evict`
 // when pages run short. It stays in use. If it's spare already, this changes nothing.
 pub fn Allocator.mark_spare(edit self, handle: Handle) fails NotInUse {
   cache = @caches.cache_of(handle) else fail NotInUse {}
+  @watches_frees = true
   @marks.add(cache, spot_of(handle))
 }
 
@@ -291,6 +299,7 @@ fn Allocator.make_room(edit self, cache: CacheId, edit kernel: Kernel) fails Out
   // A callback that allocates doesn't set off the callbacks again, since that might never end.
   if not @is_reclaiming {
     @is_reclaiming = true
+    @watches_frees = true
     has_room = @reclaim(cache, edit kernel)
     @is_reclaiming = false
     if has_room { return }
@@ -335,7 +344,7 @@ fn Allocator.reclaim(edit self, cache: CacheId, edit kernel: Kernel) -> Bool {
 
   @marks.start_offers()
   @fruitless_size = 0
-  if @offer_spares(cache, edit kernel) { return true }
+  if @marks.offerable_count > 0 and @offer_spares(cache, edit kernel) { return true }
   loop {
     invariant @caches.has(cache) and @caches.is_exhausted(cache) and older_count >= 0
     invariant older_count + Allocator.ask_round.calls.size >= old @caches.live_count
@@ -365,7 +374,8 @@ inline fn Allocator.ask_round(edit self, cache: CacheId, edit kernel: Kernel) ->
   for turn in Int(cache.index)..Int(cache.index) + owner_count {
     index = if turn < owner_count { turn } else { turn - owner_count }
     @ask_owner(index, proof_only(cache), edit kernel)
-    if @find_room(cache, edit kernel) or @offer_spares(cache, edit kernel) { return true }
+    if @find_room(cache, edit kernel) { return true }
+    if @marks.offerable_count > 0 and @offer_spares(cache, edit kernel) { return true }
   }
 
   false
@@ -373,7 +383,7 @@ inline fn Allocator.ask_round(edit self, cache: CacheId, edit kernel: Kernel) ->
 
 // Offers spare objects until the cache can supply an object. Returns false if there's nothing left
 // to offer before then.
-inline fn Allocator.offer_spares(edit self, cache: CacheId, edit kernel: Kernel) -> Bool {
+fn Allocator.offer_spares(edit self, cache: CacheId, edit kernel: Kernel) -> Bool {
   while @marks.offerable_count > 0 {
     if @marks.oldest(cache) is some(spot) {
       @offer(spot, edit kernel)
