@@ -7,7 +7,16 @@ pub type MarkCount = Int where 0 <= it <= max_capacity
 
 // Marks are numbered from 1, in the order they were made, and a cache's are linked in that order. A
 // slot with no mark has the number 0.
-pub data Mark { number: Int, previous: Spot, next: Spot }
+pub data Mark {
+  number: Int,
+  previous: Spot,
+  next: Spot,
+
+  // The index of the cache whose ring it's in, or `no_ring`.
+  ring: ProofOnly<Int>,
+}
+
+pub const no_ring = -1
 
 // The list only reaches as far as a slot has been marked, so it costs nothing until one is.
 pub type SlabMarks {
@@ -19,31 +28,58 @@ pub type SlabMarks {
   pub readonly cutoff: Int = 0,
   early_count: MarkCount = 0,
 }
+  claim @slots.size <= max_capacity
+  claim @count == @slots.count(mark => mark.number > 0)
+  claim @early_count == @slots.count(mark => 0 < mark.number <= @cutoff)
 
 pub fn SlabMarks.new() -> SlabMarks { SlabMarks { slots: [] } }
 
 // Has just the head of an empty ring, which stands for no object.
-pub fn SlabMarks.with_head(head: Spot) -> SlabMarks { SlabMarks { slots: [no_mark(head)] } }
+pub fn SlabMarks.with_head(head: Spot, ring: ProofOnly<Int>) -> SlabMarks {
+  SlabMarks { slots: [Mark { number: 0, previous: head, next: head, ring }] }
+}
 
 pub fn SlabMarks.number(self, slot: Int) -> Int { @slots.get(slot)?.number else 0 }
 
 // How many of the marks are no later than the cutoff that's in force.
 pub fn SlabMarks.count_up_to(self, cutoff: Int) -> MarkCount {
+  claim if @knows(cutoff) { result == @slots.count(mark => 0 < mark.number <= cutoff) }
+
+  proof if cutoff != @cutoff and @knows(cutoff) {
+    count_same(@slots, mark => mark.number > 0, mark => 0 < mark.number <= cutoff)
+  }
+
   if cutoff == @cutoff { @early_count } else { @count }
 }
 
 // Adds a mark that's later than the cutoff that's in force.
 internal fn SlabMarks.add(edit self, slot: u32, mark: Mark, cutoff: Int) {
+  proved require slot < max_capacity and @number(slot) == 0
+  proved require @knows(cutoff) and mark.number > cutoff >= 0
+  claim @count == old @count + 1 and @cutoff == cutoff
+  claim @count_up_to(cutoff) == (old self).count_up_to(cutoff)
+  claim @slots.size == max(old @slots.size, slot + 1) and identical(@slots[slot], mark)
+  claim every other in 0..@slots.size {
+    other == slot
+      or if other < old @slots.size {
+        identical(@slots[other], old @slots[other])
+      } else {
+        @slots[other].number == 0 and @slots[other].ring == no_ring
+      }
+  }
+
   @early_count = @count_up_to(cutoff)
   @cutoff = cutoff
-  @slots.grow_to(Int(slot) + 1, no_mark(mark.next))
+  @slots.grow_to(Int(slot) + 1, no_mark())
   @slots[slot] = mark
   @count += 1
 }
 
 internal fn SlabMarks.remove(edit self, slot: u32) {
+  proved require @number(slot) > 0
+
   if @slots[slot].number <= @cutoff { @early_count -= 1 }
-  @slots[slot].number = 0
+  @slots[slot] = no_mark()
   @count -= 1
 }
 
@@ -53,4 +89,13 @@ internal fn SlabMarks.set_previous(edit self, slot: u32, previous: Spot) {
   @slots[slot].previous = previous
 }
 
-fn no_mark(neighbor: Spot) -> Mark { Mark { number: 0, previous: neighbor, next: neighbor } }
+// Its links are never followed.
+fn no_mark() -> Mark {
+  nowhere = Spot { page: 0, slot: 0 }
+  Mark { number: 0, previous: nowhere, next: nowhere, ring: proof_only(no_ring) }
+}
+
+// Whether one of the two counts is right for this cutoff.
+pub spec fn SlabMarks.knows(self, cutoff: Int) -> Bool {
+  @cutoff == cutoff or every mark in @slots { mark.number <= cutoff }
+}
