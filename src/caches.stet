@@ -152,6 +152,7 @@ pub type Caches {
 
   // Making or releasing a slab doesn't change which objects are in use.
   claim every pub method except [bytes, allocate, free] { @has_same_objects(old self) }
+  claim every pub method except [bytes, allocate, free] { @has_same_spots(old self) }
 
   // A cache stays, with the layout that it was given.
   claim every pub method except [bytes, add] { @count() == (old self).count() }
@@ -260,6 +261,12 @@ pub inline fn Caches.allocate(edit self, id: CacheId) -> Handle? {
     result == other or @is_live(other) == (old self).is_live(other)
   }
 
+  claim if result is some(handle) {
+    @has_one_more(old self, spot_of(handle))
+  } else {
+    identical(self, old self)
+  }
+
   // Partial slabs are used first.
   claim if result is some(handle) {
     (old self).occupancy(id, handle.page)
@@ -302,6 +309,7 @@ pub inline fn Caches.allocate(edit self, id: CacheId) -> Handle? {
 pub inline fn Caches.free(edit self, handle: Handle) fails NotInUse {
   claim fails == not (old self).is_live(handle)
   claim if fails { identical(self, old self) } else { @has_expired(handle) }
+  claim if succeeds { (old self).has_one_more(self, spot_of(handle)) }
   claim every other: Handle {
     other == handle or @is_live(other) == (old self).is_live(other)
   }
@@ -421,6 +429,10 @@ pub fn Caches.is_live(self, handle: Handle) -> Bool { @slab_of(handle) is not no
 
 // Returns the cache that a live object came from.
 pub fn Caches.cache_of(self, handle: Handle) -> CacheId? {
+  claim if result is some(id) {
+    @has(id) and handle.page < @pages.page_count and handle.slot < max_capacity
+  }
+
   slab = try @slab_of(handle)
   CacheId { index: slab.cache }
 }
@@ -677,6 +689,30 @@ pub spec fn Caches.keeps_objects(self, before: Caches) -> Bool {
 
 pub spec fn Caches.has_same_objects(self, before: Caches) -> Bool {
   @keeps_objects(before) and every handle: Handle { @is_live(handle) == before.is_live(handle) }
+}
+
+// The cache whose object is in use at a spot, if one is.
+pub spec fn Caches.cache_at(self, spot: Spot) -> CacheId? { @cache_of(try @handle_at(spot)) }
+
+pub spec fn Caches.has_same_spots(self, before: Caches) -> Bool {
+  (every spot: Spot { @cache_at(spot) == before.cache_at(spot) })
+    and every page: Page { @in_use_at(page) == before.in_use_at(page) }
+}
+
+// Whether just the same spots are in use in both, but for this one.
+pub spec fn Caches.has_one_more(self, fewer: Caches, spot: Spot) -> Bool {
+  fewer.cache_at(spot) is none
+    and (every other: Spot { other == spot or @cache_at(other) == fewer.cache_at(other) })
+    and every page: Page {
+      @in_use_at(page) == fewer.in_use_at(page) + Int(page == spot.page)
+    }
+}
+
+// The words of the slab that starts at a page.
+pub spec fn Caches.slots_at(self, page: Page) -> [u64] {
+  claim @in_use_at(page) == result.count(word => word <= max_serial)
+
+  if @slabs.has(page) { @slabs.record(page).slots } else { [] }
 }
 
 spec fn serials_are_issued(slabs: PageLists<Slab>, last_serial: u64) -> Bool {

@@ -6,22 +6,47 @@
 // wins the tie.
 
 import ./caches { Caches, Spot }
+import ./layout { max_capacity }
 import ./marks { Marks }
 import ./page_lists { Page }
 import ./page_pool { PageCount }
+import ./slab_marks { Mark }
+import ./slabs { max_serial }
 
 // The pages from `start` up to, but not including, `end`.
 pub data Block { start: Page, end: Page }
 
 // Of the blocks of this many pages that qualify, returns the first with the fewest objects.
 pub fn choose_block(caches: Caches, marks: Marks, size: PageCount) -> Block? {
+  claim (result is not none) == has_block_to_clear(caches, marks, size)
+  claim is_best_before(caches.pages.page_count, result, caches, marks, size)
+
   var best: Block? = none, fewest = 0
   for index in 0..caches.pages.page_count / size {
+    invariant is_best_before(index * size, best, caches, marks, size)
+    invariant if best is some(chosen) {
+      fewest == chosen.offer_count(marks) and chosen.start < index * size
+    }
+
     block = Block { start: u32(index * size), end: u32(index * size + size) }
+    prove block.is_aligned(size, caches.pages.page_count)
+    prove every other: Block {
+      if other.is_aligned(size, caches.pages.page_count)
+          and block.start <= other.start < block.end {
+        other == block
+      }
+    }
+
     count = block.count_offers(caches, marks) else continue
     if best is none or count < fewest {
       best = block
       fewest = count
+    }
+  }
+
+  prove every other: Block {
+    if other.is_aligned(size, caches.pages.page_count) {
+      other.start < caches.pages.page_count / size * size
     }
   }
 
@@ -31,11 +56,22 @@ pub fn choose_block(caches: Caches, marks: Marks, size: PageCount) -> Block? {
 // How many offers it would take to clear the block. Returns none if it doesn't qualify, because it
 // has an object that can't be offered, or no object at all.
 pub fn Block.count_offers(self, caches: Caches, marks: Marks) -> Int? {
+  claim (result is not none) == @qualifies(caches, marks)
+  claim if result is some(total) { total == @offer_count(marks) }
+  claim never panics
+
   var count = 0
   for page in @start..@end {
-    offerable = marks.offerable_at(page)
-    if offerable != caches.in_use_at(page) { return none }
-    count += offerable
+    invariant count == offers_between(marks, @start, page)
+    invariant 0 <= count <= max_capacity * (page - @start)
+    invariant (count > 0)
+      == any done: Page { @start <= done < page and marks.offerable_at(done) > 0 }
+    invariant every done: Page {
+      if @start <= done < page { is_clearable(caches, marks, done) }
+    }
+
+    if not is_clearable(caches, marks, page) { return none }
+    count += marks.offerable_at(page)
   }
 
   if count > 0 { count } else { none }
@@ -46,5 +82,119 @@ pub fn Block.count_offers(self, caches: Caches, marks: Marks) -> Int? {
 pub fn note_freed(caches: Caches, edit marks: Marks, spot: Spot) -> Bool {
   was_in_the_way = not marks.can_offer(spot)
   marks.remove(spot)
-  was_in_the_way and marks.offerable_at(spot.page) == caches.in_use_at(spot.page)
+  was_in_the_way and is_clearable(caches, marks, spot.page)
+}
+
+// Whether every object that's in use in the slab that starts at a page can be offered.
+fn is_clearable(caches: Caches, marks: Marks, page: Page) -> Bool {
+  caches.in_use_at(page) <= marks.offerable_at(page)
+}
+
+// The claims above are written in terms of these definitions, which are never compiled.
+
+// Whether each marked object is in use, and is in its own cache's ring.
+pub spec fn marks_are_live(caches: Caches, marks: Marks) -> Bool {
+  every spot: Spot {
+    if marks.has(spot) {
+      caches.cache_at(spot) is some(id) and id.index == marks.ring_of(spot)
+    }
+  }
+}
+
+pub spec fn has_block_to_clear(caches: Caches, marks: Marks, size: Int) -> Bool {
+  any block: Block {
+    block.is_aligned(size, caches.pages.page_count) and block.qualifies(caches, marks)
+  }
+}
+
+pub spec fn Block.qualifies(self, caches: Caches, marks: Marks) -> Bool {
+  (every page: Page {
+    if @start <= page < @end { is_clearable(caches, marks, page) }
+  }) and any page: Page { @start <= page < @end and marks.offerable_at(page) > 0 }
+}
+
+// Whether it has this many pages, starts at a multiple of that, and is inside the pool.
+spec fn Block.is_aligned(self, size: Int, page_count: Int) -> Bool {
+  opaque
+
+  size > 0 and @start % size == 0 and @end == @start + size and @end <= page_count
+}
+
+spec fn Block.offer_count(self, marks: Marks) -> Int { offers_between(marks, @start, @end) }
+
+spec fn offers_between(marks: Marks, start: Page, end: Page) -> Int {
+  if end <= start {
+    0
+  } else {
+    offers_between(marks, start, u32(end - 1)) + marks.offerable_at(u32(end - 1))
+  }
+}
+
+// Whether a block qualifies, and beats every other that does and starts before this page.
+spec fn is_best_before(page: Int, best: Block?, caches: Caches, marks: Marks, size: Int) -> Bool {
+  (if best is some(chosen) {
+    chosen.is_aligned(size, caches.pages.page_count) and chosen.qualifies(caches, marks)
+  })
+    and every other: Block {
+      if other.start < page
+          and other.is_aligned(size, caches.pages.page_count)
+          and other.qualifies(caches, marks) {
+        best is some(chosen)
+          and (chosen.offer_count(marks) < other.offer_count(marks)
+            or (chosen.offer_count(marks) == other.offer_count(marks)
+              and chosen.start <= other.start))
+      }
+    }
+}
+
+// Comparing a slab's two counts gives the same answer as looking at each of its objects.
+pub proof fn counts_speak_for_objects(caches: Caches, marks: Marks, page: Page) {
+  require marks_are_live(caches, marks)
+  claim marks.offerable_at(page) <= caches.in_use_at(page)
+  claim is_clearable(caches, marks, page) == every slot: u32 {
+    if caches.handle_at(Spot { page, slot }) is not none { marks.can_offer(Spot { page, slot }) }
+  }
+
+  words = caches.slots_at(page)
+  slots = marks.slots_at(page)
+  prove slots.size <= max_capacity and words.size <= max_capacity
+  prove every slot, mark in slots {
+    (0 < mark.number <= marks.cutoff) == marks.can_offer(Spot { page, slot: u32(slot) })
+  }
+
+  prove every slot, word in words {
+    (word <= max_serial) == (caches.handle_at(Spot { page, slot: u32(slot) }) is not none)
+  }
+
+  prove every slot, mark in slots {
+    if mark.number > 0 {
+      marks.has(Spot { page, slot: u32(slot) })
+        and caches.cache_at(Spot { page, slot: u32(slot) }) is not none
+        and slot < words.size
+        and words[slot] <= max_serial
+    }
+  }
+
+  marked_slots_are_fewer(words, slots, marks.cutoff)
+}
+
+proof fn marked_slots_are_fewer(words: [u64], slots: [Mark], cutoff: Int) {
+  spec marked = slots.count(mark => 0 < mark.number <= cutoff)
+  spec in_use = words.count(word => word <= max_serial)
+
+  require every slot, mark in slots {
+    if 0 < mark.number <= cutoff { slot < words.size and words[slot] <= max_serial }
+  }
+
+  claim marked <= in_use
+  claim (marked == in_use) == every slot, word in words {
+    if word <= max_serial { slot < slots.size and 0 < slots[slot].number <= cutoff }
+  }
+
+  decreases words.size + slots.size
+
+  last = max(words.size, slots.size) - 1
+  if last >= 0 {
+    marked_slots_are_fewer(words[..min(last, words.size)], slots[..min(last, slots.size)], cutoff)
+  }
 }

@@ -78,8 +78,16 @@ pub fn Layout.page_count(self) -> Size { 1 << @order }
 
 // How many pages are in the smallest block that holds one object.
 pub fn Layout.fewest_pages(self) -> PageCount {
+  claim result.is_power_of_two() and @object_size <= result * page_size
+  claim result == 1 or result * page_size < 2 * @object_size
+
   var order = @order
-  while order > 0 and @fits_in(order - 1) { order -= 1 }
+  while order > 0 and @fits_in(order - 1) {
+    invariant 0 <= order <= max_order and @fits_in(order)
+
+    order -= 1
+  }
+
   1 << order
 }
 

@@ -21,7 +21,7 @@ pub type Marks {
   last_number: Int,
 
   // A mark with a higher number was made since the allocation began, so its object isn't offered.
-  cutoff: Int,
+  pub readonly cutoff: Int,
 }
   claim @page_count <= @slabs.size <= 1 << 32 and 0 <= @cutoff <= @last_number
 
@@ -229,6 +229,13 @@ pub spec fn Marks.is_oldest(self, cache: CacheId, spot: Spot) -> Bool {
   @ring_of(spot) == cache.index and every other: Spot {
     if @has(other) and @ring_of(other) == cache.index { @number(spot) <= @number(other) }
   }
+}
+
+// The marks in the slab that starts at a page.
+pub spec fn Marks.slots_at(self, page: Page) -> [Mark] {
+  claim @offerable_at(page) == result.count(mark => 0 < mark.number <= @cutoff)
+
+  if page < @slabs.size { @slabs[page].slots } else { [] }
 }
 
 spec fn Marks.is_head(self, spot: Spot) -> Bool {
