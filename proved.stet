@@ -24,7 +24,7 @@ pub fn write_byte(
 
 // A claim that a call never panics would cover its callbacks too, so it can't go on the allocator's
 // own methods. These callbacks don't panic, and the proofs know nothing else about what they do.
-pub data Kernel { spare: List<Handle>, byte: u8 }
+pub data Kernel { spare: List<Handle>, needed: List<Handle>, idle: List<Handle>, byte: u8 }
 
 fn scribble(edit kernel: Kernel, edit object: [u8]) { object.fill(kernel.byte) }
 
@@ -34,8 +34,30 @@ fn free_spares(edit kernel: Kernel, edit allocator: Allocator<Kernel>) {
   }
 }
 
+fn free_or_keep(edit kernel: Kernel, edit allocator: Allocator<Kernel>, offered: Handle) {
+  if kernel.byte == 0 {
+    allocator.free(offered) catch _ {}
+  }
+
+  free_spares(edit kernel, edit allocator)
+  for handle in kernel.needed {
+    allocator.unmark_spare(handle) catch _ {}
+  }
+
+  for handle in kernel.idle {
+    allocator.mark_spare(handle) catch _ {}
+  }
+}
+
 pub fn busy_kind() -> Kind<Kernel> {
-  Kind { name: "any", size: 1, construct: scribble, destroy: scribble, reclaim: free_spares }
+  Kind {
+    name: "any",
+    size: 1,
+    construct: scribble,
+    destroy: scribble,
+    reclaim: free_spares,
+    evict: free_or_keep,
+  }
 }
 
 pub fn allocate_never_panics(

@@ -9,9 +9,9 @@ import ./src/caches {
   Caches, Spot, bytes_follow_the_layout, live_count_is_bounded, live_objects_are_apart,
   object_is_in_its_block, serial_of, spot_of,
 }
-import ./src/clearing { Block, choose_block, note_freed }
+import ./src/clearing { Block, choose_block, has_block_to_clear, marks_are_live, note_freed }
 import ./src/layout { Layout }
-import ./src/marks { Marks }
+import ./src/marks { Marks, counts_are_bounded }
 import ./src/page_lists { Page, PageLists }
 import ./src/page_pool
 import ./src/slab_lists
@@ -80,6 +80,15 @@ pub unique type Allocator<Kernel> {
   claim every index, owner in @owners {
     owner.cache.index == index and owner.kind.size == @caches.object_size(owner.cache)
   }
+  claim @marks.page_count == @caches.pages.page_count and @marks.cache_count() == @caches.count()
+  claim marks_are_live(@caches, @marks)
+  claim @watches_frees or (not @is_reclaiming and @marks.count == 0)
+  claim @fruitless_size == 0 or not has_block_to_clear(@caches, @marks, @fruitless_size)
+
+  // Nothing that a callback can call adds to what the allocation under way can offer.
+  claim every pub method except [bytes] {
+    if old @is_reclaiming { @is_reclaiming and @marks.offers_no_more_than(old @marks) }
+  }
 
 type Owner<Kernel> { cache: CacheId, kind: Kind<Kernel> }
 
@@ -121,6 +130,7 @@ pub fn Allocator.add_cache(edit self, take kind: Kind<Kernel>) -> CacheId fails 
   }
 
   claim @caches.has_same_objects(old @caches)
+  claim every spot: Spot { @marks.keeps_mark(old @marks, spot) }
   claim never panics except [PageLists.add_list]
 
   chosen = Layout.choose(kind.size, @caches.pages.page_count)
@@ -139,19 +149,21 @@ pub fn Allocator.add_cache(edit self, take kind: Kind<Kernel>) -> CacheId fails 
 pub inline fn Allocator.allocate(edit self, cache: CacheId, edit kernel: Kernel) -> Handle
     fails OutOfMemory {
   require @caches.has(cache)
-  claim if succeeds { @is_live(result) }
+  claim if succeeds { @is_live(result) and not @is_spare(result) }
   claim if succeeds { @bytes(result)?.size == @caches.object_size(cache) }
   claim if (old self).caches.has_free_object(cache) { succeeds }
   claim if fails { @caches.is_exhausted(cache) }
+  claim if fails and not old @is_reclaiming { not @has_offer(cache) }
 
   // There's no limit on rounds of callbacks, in a pool of any size.
   claim if fails and not old @is_reclaiming { @has_asked_enough(old @caches) }
 
-  // Only a reclaim callback could change another object, and none is called if the cache has room.
+  // Only a callback could change another object, and none is called if the cache has room.
   claim if (old self).caches.has_free_object(cache) {
     succeeds
       and not (old self).is_live(result)
       and @caches.keeps_objects(old @caches)
+      and identical(@marks, old @marks)
       and every other: Handle {
         other == result or @is_live(other) == (old self).is_live(other)
       }
@@ -187,6 +199,8 @@ pub fn Allocator.free(edit self, handle: Handle) fails NotInUse {
     other == handle or @is_live(other) == (old self).is_live(other)
   }
 
+  claim @keeps_other_marks(old self, handle)
+
   // Whatever a callback gives back counts toward another round.
   claim if succeeds and @is_reclaiming {
     @oldest_freed == min(old @oldest_freed, serial_of(handle))
@@ -196,6 +210,7 @@ pub fn Allocator.free(edit self, handle: Handle) fails NotInUse {
   claim never panics
   claim never allocates
 
+  proof counts_are_bounded(@marks)
   @caches.free(handle)
   if not @watches_frees { return }
 
@@ -207,6 +222,12 @@ pub fn Allocator.free(edit self, handle: Handle) fails NotInUse {
 // Says that the owner could do without an object, so that it may be offered to its kind's `evict`
 // when pages run short. It stays in use. If it's spare already, this changes nothing.
 pub fn Allocator.mark_spare(edit self, handle: Handle) fails NotInUse {
+  claim fails == not (old self).is_live(handle) and succeeds == @is_spare(handle)
+  claim if fails or (old self).is_spare(handle) { identical(self, old self) }
+  claim identical(@caches, old @caches) and @keeps_other_marks(old self, handle)
+  claim never panics except [caches.count_one]
+
+  proof counts_are_bounded(@marks)
   cache = @caches.cache_of(handle) else fail NotInUse {}
   @watches_frees = true
   @marks.add(cache, spot_of(handle))
@@ -214,11 +235,19 @@ pub fn Allocator.mark_spare(edit self, handle: Handle) fails NotInUse {
 
 // Says that the owner needs an object after all. If it isn't spare, this changes nothing.
 pub fn Allocator.unmark_spare(edit self, handle: Handle) fails NotInUse {
+  claim fails == not (old self).is_live(handle) and not @is_spare(handle)
+  claim (old self).is_spare(handle) or identical(self, old self)
+  claim identical(@caches, old @caches) and @keeps_other_marks(old self, handle)
+  claim never panics
+
   if not @is_live(handle) { fail NotInUse {} }
   @marks.remove(spot_of(handle))
 }
 
 pub fn Allocator.is_spare(self, handle: Handle) -> Bool {
+  claim if result { @is_live(handle) }
+  claim never panics
+
   @is_live(handle) and @marks.has(spot_of(handle))
 }
 
@@ -226,6 +255,7 @@ pub fn Allocator.is_spare(self, handle: Handle) -> Bool {
 // `free`, because dropping an allocator destroys nothing.
 pub fn Allocator.release_empty_slabs(edit self, edit kernel: Kernel) {
   claim not @caches.has_empty_slab()
+  claim identical(@marks, old @marks)
   claim @caches.has_same_objects(old @caches)
 
   while @release_a_slab(edit kernel) {
@@ -293,6 +323,8 @@ fn Allocator.make_room(edit self, cache: CacheId, edit kernel: Kernel) fails Out
   claim @caches.has(cache)
   claim if succeeds { @caches.has_free_object(cache) } else { @caches.is_exhausted(cache) }
   claim if fails and not old @is_reclaiming { @has_asked_enough(old @caches) }
+  claim if fails and not old @is_reclaiming { not @has_offer(cache) }
+  claim if old @is_reclaiming { @is_reclaiming and identical(@marks, old @marks) }
 
   if @caches.may_grow(cache) and @grow(cache, edit kernel) { return }
 
@@ -335,7 +367,7 @@ fn Allocator.reclaim(edit self, cache: CacheId, edit kernel: Kernel) -> Bool {
   proved require @caches.has(cache) and @caches.is_exhausted(cache)
   claim @caches.has(cache)
   claim if result { @caches.has_free_object(cache) } else { @caches.is_exhausted(cache) }
-  claim result or @has_asked_enough(old @caches)
+  claim result or (@has_asked_enough(old @caches) and not @has_offer(cache))
 
   last_older_serial = @caches.last_serial
 
@@ -344,9 +376,11 @@ fn Allocator.reclaim(edit self, cache: CacheId, edit kernel: Kernel) -> Bool {
 
   @marks.start_offers()
   @fruitless_size = 0
+  proof counts_are_bounded(@marks)
   if @marks.offerable_count > 0 and @offer_spares(cache, edit kernel) { return true }
   loop {
     invariant @caches.has(cache) and @caches.is_exhausted(cache) and older_count >= 0
+    invariant not @has_offer(cache)
     invariant older_count + Allocator.ask_round.calls.size >= old @caches.live_count
     decreases (older_count, @caches.live_count)
 
@@ -366,15 +400,19 @@ fn Allocator.reclaim(edit self, cache: CacheId, edit kernel: Kernel) -> Bool {
 // Asks each owner once, unless the cache can supply an object before that. Its own goes first,
 // since one freed object is enough there, while another cache has to empty a whole slab.
 inline fn Allocator.ask_round(edit self, cache: CacheId, edit kernel: Kernel) -> Bool {
-  proved require @caches.has(cache) and @caches.is_exhausted(cache)
+  proved require @caches.has(cache) and @caches.is_exhausted(cache) and not @has_offer(cache)
   claim @caches.has(cache)
   claim if result { @caches.has_free_object(cache) } else { @caches.is_exhausted(cache) }
+  claim result or not @has_offer(cache)
 
   owner_count = @owners.size
   for turn in Int(cache.index)..Int(cache.index) + owner_count {
+    invariant @caches.has(cache) and @caches.is_exhausted(cache) and not @has_offer(cache)
+
     index = if turn < owner_count { turn } else { turn - owner_count }
     @ask_owner(index, proof_only(cache), edit kernel)
     if @find_room(cache, edit kernel) { return true }
+    proof counts_are_bounded(@marks)
     if @marks.offerable_count > 0 and @offer_spares(cache, edit kernel) { return true }
   }
 
@@ -384,9 +422,17 @@ inline fn Allocator.ask_round(edit self, cache: CacheId, edit kernel: Kernel) ->
 // Offers spare objects until the cache can supply an object. Returns false if there's nothing left
 // to offer before then.
 fn Allocator.offer_spares(edit self, cache: CacheId, edit kernel: Kernel) -> Bool {
+  proved require @caches.has(cache) and @caches.is_exhausted(cache)
+  claim @owners.size >= old @owners.size
+  claim if result { @caches.has_free_object(cache) } else { @caches.is_exhausted(cache) }
+  claim result or not @has_offer(cache)
+
   while @marks.offerable_count > 0 {
+    invariant @owners.size >= old @owners.size and @caches.is_exhausted(cache)
+    decreases @marks.offerable_count
+
     if @marks.oldest(cache) is some(spot) {
-      @offer(spot, edit kernel)
+      @offer(spot, proof_only(cache), edit kernel)
       if @find_room(cache, edit kernel) { return true }
     } else {
       block = @block_to_clear(cache) else return false
@@ -394,12 +440,21 @@ fn Allocator.offer_spares(edit self, cache: CacheId, edit kernel: Kernel) -> Boo
     }
   }
 
+  proof counts_are_bounded(@marks)
   false
 }
 
 // This searches the whole pool, so it remembers a search that found nothing. Otherwise every
 // reclaim callback would be followed by another.
 fn Allocator.block_to_clear(edit self, cache: CacheId) -> Block? {
+  proved require @caches.has(cache) and not @marks.has_offer_in(cache)
+  claim identical(self, Allocator { ..old self, fruitless_size: @fruitless_size })
+  claim if result is some(chosen) {
+    chosen.qualifies(@caches, @marks)
+  } else {
+    not @has_offer(cache)
+  }
+
   size = @caches.fewest_pages(cache)
   if size == @fruitless_size { return none }
 
@@ -411,11 +466,25 @@ fn Allocator.block_to_clear(edit self, cache: CacheId) -> Block? {
 // Offers a block's objects in order of address, until the cache can supply an object. Returns false
 // if the block stops qualifying before then.
 fn Allocator.clear_block(edit self, block: Block, cache: CacheId, edit kernel: Kernel) -> Bool {
+  proved require @caches.has(cache) and @caches.is_exhausted(cache)
+  proved require block.qualifies(@caches, @marks)
+  claim @owners.size >= old @owners.size
+  claim if result { @caches.has_free_object(cache) } else { @caches.is_exhausted(cache) }
+  claim result or @marks.offerable_count < old @marks.offerable_count
+
   for page in block.start..block.end {
+    invariant @owners.size >= old @owners.size and @caches.is_exhausted(cache)
+    invariant @has_offered_or_will(old @marks, page, block.end)
+
     while @marks.first_offerable(page) is some(spot) {
+      invariant @owners.size >= old @owners.size and @caches.is_exhausted(cache)
+      invariant @has_offered_or_will(old @marks, page, block.end)
+      decreases @marks.offerable_count
+
+      proof counts_are_bounded(@marks)
       serial_before = @caches.last_serial
       offerable_before = @marks.offerable_count
-      @offer(spot, edit kernel)
+      @offer(spot, proof_only(cache), edit kernel)
       if @find_room(cache, edit kernel) { return true }
 
       // A block can be as large as the pool, so it's only gone through again if the owner did
@@ -436,15 +505,29 @@ inline fn Allocator.find_room(edit self, cache: CacheId, edit kernel: Kernel) ->
   @caches.has_room(cache) or (@caches.may_grow(cache) and @grow(cache, edit kernel))
 }
 
-fn Allocator.offer(edit self, spot: Spot, edit kernel: Kernel) {
-  handle = @caches.handle_at(spot) else panic("a spare object is live")
-  owner = @caches.cache_of(handle) else panic("a live object has a cache")
-  @marks.remove(spot)
+fn Allocator.offer(edit self, spot: Spot, needy_cache: ProofOnly<CacheId>, edit kernel: Kernel) {
+  // Only an object that was marked in time is offered, and only if there's no other way.
+  proved require @marks.can_offer(spot) and @caches.is_exhausted(needy_cache)
+  claim @owners.size >= old @owners.size and @marks.offerable_count < old @marks.offerable_count
 
+  handle = @caches.handle_at(spot) else panic("a spare object is live")
+  @marks.remove(spot)
+  @call_evict(handle, edit kernel)
+}
+
+fn Allocator.call_evict(edit self, handle: Handle, edit kernel: Kernel) {
+  proved require @is_live(handle) and not @is_spare(handle)
+  claim @owners.size >= old @owners.size and @marks.offerable_count <= old @marks.offerable_count
+
+  owner = @caches.cache_of(handle) else panic("a live object has a cache")
   owner_count = @owners.size
+  offerable_count = @marks.offerable_count
   evict = @owners[owner.index].kind.evict
   evict(edit kernel, edit self, handle)
   @check_not_replaced(owner_count)
+
+  // Only another allocator could have more to offer than before, and then offers might never end.
+  if @marks.offerable_count > offerable_count { allocator_was_replaced() }
 }
 
 inline fn Allocator.ask_owner(
@@ -456,7 +539,7 @@ inline fn Allocator.ask_owner(
   proved require 0 <= index < @owners.size
 
   // No owner is asked while there's any other way to get the object.
-  proved require @caches.is_exhausted(needy_cache)
+  proved require @caches.is_exhausted(needy_cache) and not @has_offer(needy_cache)
   claim @owners.size >= old @owners.size
 
   owner_count = @owners.size
@@ -502,6 +585,26 @@ fn Allocator.release_a_slab(edit self, edit kernel: Kernel) -> Bool {
 
 // Whether an id is one that this allocator has given out.
 pub spec fn Allocator.has_cache(self, cache: CacheId) -> Bool { @caches.has(cache) }
+
+// Whether the cache has an object of its own to offer, or a block could be cleared for one.
+spec fn Allocator.has_offer(self, cache: CacheId) -> Bool {
+  @marks.has_offer_in(cache)
+    or (@caches.has(cache) and has_block_to_clear(@caches, @marks, @caches.fewest_pages(cache)))
+}
+
+// Whether every object but this one has the mark that it had, or still has none.
+spec fn Allocator.keeps_other_marks(self, before: Allocator<Kernel>, handle: Handle) -> Bool {
+  every spot: Spot {
+    spot == spot_of(handle) or @marks.keeps_mark(before.marks, spot)
+  }
+}
+
+// Whether there's less to offer than before, or else as much, with some of it in these pages.
+spec fn Allocator.has_offered_or_will(self, before: Marks, start: Int, end: Int) -> Bool {
+  @marks.offerable_count < before.offerable_count
+    or (@marks.offerable_count == before.offerable_count
+      and any page: Page { start <= page < end and @marks.offerable_at(page) > 0 })
+}
 
 // Whether the last round of callbacks freed no object that's older than the allocation, or else
 // there have been more rounds than there were such objects.

@@ -221,6 +221,10 @@ pub spec fn Marks.keeps_mark(self, before: Marks, spot: Spot) -> Bool {
     and (not @has(spot) or @ring_of(spot) == before.ring_of(spot))
 }
 
+pub spec fn Marks.offers_no_more_than(self, before: Marks) -> Bool {
+  every spot: Spot { before.can_offer(spot) or not @can_offer(spot) }
+}
+
 pub spec fn Marks.has_offer_in(self, cache: CacheId) -> Bool {
   any spot: Spot { @can_offer(spot) and @ring_of(spot) == cache.index }
 }
@@ -256,7 +260,10 @@ spec fn Marks.reaches(self, spot: Spot) -> Bool {
 
 pub proof fn counts_are_bounded(marks: Marks) {
   claim 0 <= marks.count <= max_capacity << 32 and 0 <= marks.offerable_count
-  claim every page: Page { marks.offerable_at(page) <= marks.offerable_count }
+  claim every page: Page {
+    marks.offerable_at(page) <= min(marks.offerable_count, marks.count)
+  }
+
   claim every spot: Spot {
     if marks.has(spot) { marks.count > 0 }
   }
