@@ -19,8 +19,10 @@ fn PlainSlab.occupancy(self) -> Occupancy {
   if @objects.any(object => object.handle is none) { :partial } else { :full }
 }
 
-// What a reclaim callback does is generated too.
-type Action = allocate(u8) | free(u8) | free_again(u8) | release_empty_slabs
+fn PlainSlab.handles(self) -> List<Handle> { @objects.filter_map(object => object.handle) }
+
+// What a callback does is generated too.
+type Action = allocate(u8) | free(u8) | free_again(u8) | mark(u8) | unmark(u8) | release_empty_slabs
 type Step = now(Action) | when_asked(Action)
 
 // The plain version is also the allocator's kernel, so it sees every callback.
@@ -30,6 +32,7 @@ type Plain {
   slabs: List<PlainSlab> = [],
   live: List<Handle> = [],
   freed: List<Handle> = [],
+  spare: List<Handle> = [],
   last_number: u32 = 0,
 
   // The objects that the allocator's current call has constructed and destroyed so far.
@@ -38,6 +41,9 @@ type Plain {
 
   // The kind that's being allocated, outside any callback.
   wanted: Int = 0,
+
+  // The objects that have been spare ever since that allocation began.
+  offerable: List<Handle> = [],
 
   // What callbacks will do next, and whose have run in the current allocation.
   pending: List<Action> = [],
@@ -58,17 +64,40 @@ fn destroy(edit plain: Plain, edit object: [u8], kind: Int) {
 }
 
 fn reclaim(edit plain: Plain, edit allocator: Allocator<Plain>, kind: Int) {
-  expect not plain.is_in_callback
-  plain.forget_released_slabs()
-  plain.compare(allocator)
-  expect plain.slabs.all(each => each.occupancy() != :empty)
-  expect not plain.has_room(plain.wanted, sizes[plain.wanted])
-
+  plain.check_callback(allocator)
+  expect not plain.has_offer()
   plain.asked.add(kind)
-  action = plain.pending.pop() else return
-  plain.is_in_callback = true
-  plain.perform(edit allocator, action)
-  plain.is_in_callback = false
+  if plain.pending.pop() is some(action) { plain.perform_in_callback(edit allocator, action) }
+}
+
+// If it has nothing else to do, the owner frees what it's offered.
+fn evict(edit plain: Plain, edit allocator: Allocator<Plain>, handle: Handle, kind: Int) {
+  expect plain.offerable.has(handle) and allocator.bytes(handle)?.size == sizes[kind]
+  plain.forget_mark(handle)
+  plain.check_callback(allocator)
+
+  at = plain.live.find(handle) else panic("it's live")
+  action = plain.pending.pop() else Action.free(u8(at))
+  plain.perform_in_callback(edit allocator, action)
+}
+
+fn Plain.check_callback(edit self, allocator: Allocator<Plain>) {
+  expect not @is_in_callback
+  @forget_released_slabs()
+  @compare(allocator)
+  expect @slabs.all(each => each.occupancy() != :empty)
+  expect not @has_room(@wanted, sizes[@wanted])
+}
+
+fn Plain.perform_in_callback(edit self, edit allocator: Allocator<Plain>, action: Action) {
+  @is_in_callback = true
+  @perform(edit allocator, action)
+  @is_in_callback = false
+}
+
+fn Plain.forget_mark(edit self, handle: Handle) {
+  @spare.retain(other => other != handle)
+  @offerable.retain(other => other != handle)
 }
 
 fn Plain.perform(edit self, edit allocator: Allocator<Plain>, action: Action) {
@@ -78,6 +107,7 @@ fn Plain.perform(edit self, edit allocator: Allocator<Plain>, action: Action) {
       handle = @live.remove(Int(pick) % @live.size)
       expect allocator.free(handle) succeeds
       @freed.push(handle)
+      @forget_mark(handle)
       for edit each in @slabs {
         for edit object in each.objects {
           if object.handle == handle { object.handle = none }
@@ -86,6 +116,16 @@ fn Plain.perform(edit self, edit allocator: Allocator<Plain>, action: Action) {
     }
     :free_again(pick) => if not @freed.is_empty() {
       expect allocator.free(@freed[Int(pick) % @freed.size]) fails NotInUse {}
+    }
+    :mark(pick) => if not @live.is_empty() {
+      handle = @live[Int(pick) % @live.size]
+      expect allocator.mark_spare(handle) succeeds
+      if not @spare.has(handle) { @spare.push(handle) }
+    }
+    :unmark(pick) => if not @live.is_empty() {
+      handle = @live[Int(pick) % @live.size]
+      expect allocator.unmark_spare(handle) succeeds
+      @forget_mark(handle)
     }
     :release_empty_slabs => {
       allocator.release_empty_slabs(edit self)
@@ -104,6 +144,7 @@ fn Plain.allocate(edit self, edit allocator: Allocator<Plain>, kind: Int) {
   slab_count = @slabs.size
   if not @is_in_callback {
     @wanted = kind
+    @offerable = @spare
     @asked = Set()
   }
 
@@ -111,7 +152,7 @@ fn Plain.allocate(edit self, edit allocator: Allocator<Plain>, kind: Int) {
     @forget_released_slabs()
     expect not @has_room(kind, sizes[kind])
     expect @slabs.all(each => each.occupancy() != :empty)
-    expect @is_in_callback or @asked.size == @caches.size
+    expect @is_in_callback or (@asked.size == @caches.size and not @has_offer())
     return
   }
 
@@ -177,6 +218,19 @@ fn Plain.has_room(self, kind: Int, size: Int) -> Bool {
   @has_slab(kind, :partial) or @has_slab(kind, :empty) or @largest_block() * page_size >= size
 }
 
+// Whether the wanted kind has an object to offer, or a block for one has only such objects.
+fn Plain.has_offer(self) -> Bool {
+  own = @slabs.filter(each => each.kind == @wanted).flat_map(each => each.handles())
+  if own.any(handle => @offerable.has(handle)) { return true }
+
+  var size = 1
+  while size * page_size < sizes[@wanted] { size *= 2 }
+  List.filled_by(@page_count / size, index => index * size).any(start => {
+    overlapping = @slabs.filter(each => each.page - size < start < each.page + each.page_count)
+    overlapping.flat_map(each => each.handles()).all(handle => @offerable.has(handle))
+  })
+}
+
 // In pages, or 0 if none is free.
 fn Plain.largest_block(self) -> Int {
   var largest = 0, size = 1
@@ -202,7 +256,8 @@ fn Plain.compare(self, allocator: Allocator<Plain>) {
   expect @slabs_per_page().all(count => count <= 1)
   expect allocator.free_pages() == @slabs_per_page().count(count => count == 0)
   expect allocator.live_count() == @live.size
-  expect not @freed.any(handle => allocator.is_live(handle))
+  expect not @freed.any(handle => allocator.is_live(handle) or allocator.is_spare(handle))
+  expect @live.all(handle => allocator.is_spare(handle) == @spare.has(handle))
 
   for kind, cache in @caches {
     held = @slabs.filter(each => each.kind == kind).sum(each => each.page_count)
@@ -242,6 +297,7 @@ fn run(page_count: Int, steps: [Step]) {
       construct: construct(_, _, kind),
       destroy: destroy(_, _, kind),
       reclaim: reclaim(_, _, kind),
+      evict: evict(_, _, _, kind),
     }))
   }
 
@@ -278,6 +334,24 @@ test "it agrees with the plain version while pages are short" (page_count: Small
       13 => :when_asked(if pick < 128 { :free_again(pick) } else { :release_empty_slabs })
       else => :when_asked(:free(pick))
     }
+  })
+
+  run(page_count, steps)
+}
+
+test "it agrees with the plain version while objects are spare" (page_count: SmallPool, seed: u32) {
+  var rng = random.new(seed)
+  steps = List<Step>.filled_by(150, _ => {
+    pick = u8(rng.below(256))
+    action: Action = match rng.below(20) {
+      0..=6 => :allocate(pick)
+      7..=8 => :free(pick)
+      9 => :unmark(pick)
+      10 => if pick < 128 { :free_again(pick) } else { :release_empty_slabs }
+      else => :mark(pick)
+    }
+
+    if rng.below(6) == 0 { :when_asked(action) } else { :now(action) }
   })
 
   run(page_count, steps)
