@@ -1,6 +1,6 @@
 #!/bin/sh
-# With 16 times as many pages, and so of marks, offers and rounds, a job may take at most 20 times as
-# many instructions. So none of those can take work in proportion to the pool.
+# With 16 times as many pages, and so of marks, offers and rounds, a job may take at most 20 times
+# as many instructions. So none of those can take work in proportion to the pool.
 set -e
 
 if ! command -v valgrind > /dev/null; then

@@ -1,5 +1,5 @@
 #!/bin/sh
-# README.md's example has to work in a project of its own, which mustn't be left to prove the
+# README.md's examples have to work in a project of their own, which mustn't be left to prove the
 # package's claims. With a `proved require` on its pub functions, that took most of a minute.
 set -e
 
@@ -12,13 +12,22 @@ cp -R package.stet slab.stet src "$work/slab"
 
 stet new "$work/kernel" tool empty > /dev/null
 rm -f "$work"/kernel/src/*.tests
-awk '/^```/ { is_code = /stet/; next } is_code' README.md > "$work/kernel/src/main.stet"
+cp README.md "$work"
 
 cd "$work/kernel"
 stet add ../slab course/slab > /dev/null
-test "$(stet run src/main.stet)" = "4 tasks in use"
 
-stet prove > ../prove.txt 2>&1 || true
-cat ../prove.txt
-grep -q '^prove: passed' ../prove.txt
-test "$(grep -c '^Proved' ../prove.txt)" = 0
+# The arguments are the example's number, and what it has to print.
+check() {
+  awk -v wanted="$1" '/^```/ { is_code = /stet/ && ++seen == wanted; next } is_code' ../README.md \
+    > src/main.stet
+  test "$(stet run src/main.stet)" = "$2"
+
+  stet prove > ../prove.txt 2>&1 || true
+  cat ../prove.txt
+  grep -q '^prove: passed' ../prove.txt
+  test "$(grep -c '^Proved' ../prove.txt)" = 0
+}
+
+check 1 "4 tasks in use"
+check 2 "offered [4096, 6144]"
