@@ -428,7 +428,6 @@ fn Allocator.offer_spares(edit self, cache: CacheId, edit kernel: Kernel) -> Boo
   claim result or not @has_offer(cache)
 
   while @marks.offerable_count > 0 {
-    invariant @owners.size >= old @owners.size and @caches.is_exhausted(cache)
     decreases @marks.offerable_count
 
     if @marks.oldest(cache) is some(spot) {
@@ -474,14 +473,11 @@ fn Allocator.clear_block(edit self, block: Block, cache: CacheId, edit kernel: K
 
   for page in block.start..block.end {
     invariant @owners.size >= old @owners.size and @caches.is_exhausted(cache)
-    invariant @has_offered_or_will(old @marks, page, block.end)
 
     while @marks.first_offerable(page) is some(spot) {
-      invariant @owners.size >= old @owners.size and @caches.is_exhausted(cache)
       invariant @has_offered_or_will(old @marks, page, block.end)
       decreases @marks.offerable_count
 
-      proof counts_are_bounded(@marks)
       serial_before = @caches.last_serial
       offerable_before = @marks.offerable_count
       @offer(spot, proof_only(cache), edit kernel)

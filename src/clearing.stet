@@ -31,7 +31,8 @@ pub fn choose_block(caches: Caches, marks: Marks, size: PageCount) -> Block? {
     }
 
     block = Block { start: u32(index * size), end: u32(index * size + size) }
-    prove block.is_aligned(size, caches.pages.page_count)
+
+    // No other block starts inside this one, so the search skips none.
     prove every other: Block {
       if other.is_aligned(size, caches.pages.page_count)
           and block.start <= other.start < block.end {
@@ -65,7 +66,6 @@ pub fn Block.count_offers(self, caches: Caches, marks: Marks) -> Int? {
   var count = 0
   for page in @start..@end {
     invariant count == offers_between(marks, @start, page)
-    invariant 0 <= count <= max_capacity * (page - @start)
     invariant (count > 0)
       == any done: Page { @start <= done < page and marks.offerable_at(done) > 0 }
     invariant every done: Page {

@@ -82,11 +82,7 @@ pub fn Layout.fewest_pages(self) -> PageCount {
   claim result == 1 or result * page_size < 2 * @object_size
 
   var order = @order
-  while order > 0 and @fits_in(order - 1) {
-    invariant 0 <= order <= max_order and @fits_in(order)
-
-    order -= 1
-  }
+  while order > 0 and @fits_in(order - 1) { order -= 1 }
 
   1 << order
 }

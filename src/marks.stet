@@ -162,9 +162,7 @@ pub fn Marks.start_offers(edit self) {
     @keeps_mark(old self, spot) and @can_offer(spot) == @has(spot)
   }
 
-  prove every slab in @slabs { slab.count_up_to(@last_number) == slab.count } by {
-    count_same(slab.slots, mark => mark.number > 0, mark => 0 < mark.number <= @last_number)
-  }
+  prove every slab in @slabs { slab.count_up_to(@last_number) == slab.count }
 
   @cutoff = @last_number
   @offerable_count = @count
