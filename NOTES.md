@@ -16,7 +16,8 @@ None.
 7. No owner is asked to give objects back, and no allocation is refused, while a free block would
    hold one such object.
 8. Ordinary allocation and freeing take constant time. So do marking an object as spare, unmarking
-   it, asking whether it's spare, and each offer of a cache's own spare object.
+   it, asking whether it's spare, and each offer of a cache's own spare object. A kind that asks to
+   be reset may add time in proportion to its size.
 9. Only a live object that its owner marked before the allocation began is offered, and at most once
    in that allocation. It loses its mark first, and the allocator never frees it itself.
 10. Nothing is offered while a free object, a usual slab or a smaller slab would do, by an
@@ -24,6 +25,10 @@ None.
 11. No reclaim callback is called, and no allocation outside a callback is refused, while there's
     something to offer: a spare object of the cache's own, or a block whose objects are all spare.
 12. A handle that isn't live is never spare, and nor is a newly allocated object.
+13. A newly allocated object of a kind that asks to be reset has exactly the bytes that its own
+    constructor call left in it, and nothing that an earlier user wrote.
+14. Asking to be reset changes no address, slab size or statistic, and takes none of the pool's
+    pages. A kernel in which no kind asks pays for it in neither time nor memory.
 
 These hold whatever the sizes of a cache's slabs, with spare objects, and during eviction callbacks.
 
@@ -36,6 +41,8 @@ These hold whatever the sizes of a cache's slabs, with spare objects, and during
 - A kind is too large if it doesn't fit in the pool's largest block, so a pool of three pages can't
   hold an object of more than two.
 - A constructor always starts from zeroed bytes, and can't fail.
+- If a kind asks to be reset, its destructor also gets each object as its constructor left it, just
+  as if every user had put it back in order.
 - A handle that's loaded from zeroed bytes is never live.
 - A cache that a callback adds during a round isn't asked until the next round.
 - Offers that come before the first reclaim callback are part of no round, so what they free doesn't
