@@ -49,6 +49,10 @@ pub data Kind<Kernel> {
   // The object has just lost its mark, and this frees it or keeps it. It may do all that `reclaim`
   // may.
   evict: fn(edit Kernel, edit Allocator<Kernel>, Handle) = keep,
+
+  // Whether `free` puts each object back the way `construct` left it, so that callers needn't. That
+  // takes time in proportion to its size, and a copy of each object outside the pool.
+  auto_reset: Bool = false,
 }
 
 fn leave_as_is<Kernel>(edit _kernel: Kernel, edit _object: [u8]) {}
@@ -66,8 +70,8 @@ pub unique type Allocator<Kernel> {
   // Whether an allocation has got as far as callbacks, of either sort.
   is_reclaiming: Bool,
 
-  // It's set while reclaiming, and while any object is spare, so that an ordinary `free` has just
-  // one thing to test. The first `free` that finds neither clears it.
+  // It's set while reclaiming, while any object is spare, and once any kind asks to be reset, so
+  // that an ordinary `free` has just one thing to test. The first to find none of those clears it.
   watches_frees: Bool = false,
 
   // The lowest serial that has been freed in this round of reclaim callbacks.
@@ -82,7 +86,7 @@ pub unique type Allocator<Kernel> {
   }
   claim @marks.page_count == @caches.pages.page_count and @marks.cache_count() == @caches.count()
   claim marks_are_live(@caches, @marks)
-  claim @watches_frees or (not @is_reclaiming and @marks.count == 0)
+  claim @watches_frees or (not @is_reclaiming and @marks.count == 0 and not @caches.resets_any())
   claim @fruitless_size == 0 or not has_block_to_clear(@caches, @marks, @fruitless_size)
 
   // Nothing that a callback can call adds to what the allocation under way can offer.
@@ -136,7 +140,8 @@ pub fn Allocator.add_cache(edit self, take kind: Kind<Kernel>) -> CacheId fails 
   chosen = Layout.choose(kind.size, @caches.pages.page_count)
     else fail ObjectTooLarge { name: kind.name, size: kind.size }
 
-  cache = @caches.add(chosen)
+  cache = @caches.add(chosen, kind.auto_reset)
+  if kind.auto_reset { @watches_frees = true }
   @marks.add_cache()
   @owners.push(Owner { cache, kind })
   cache
@@ -190,8 +195,8 @@ pub inline fn Allocator.allocate(edit self, cache: CacheId, edit kernel: Kernel)
   }
 }
 
-// Returns an object to its cache. Put it back in its constructed state first, because its next user
-// gets it as it is. If it was spare, that ends its mark.
+// Returns an object to its cache. Unless its kind has `auto_reset`, put it back in its constructed
+// state first, because its next user gets it as it is. If it was spare, that ends its mark.
 pub fn Allocator.free(edit self, handle: Handle) fails NotInUse {
   claim fails == not (old self).is_live(handle)
   claim if fails { identical(self, old self) } else { @caches.has_expired(handle) }
@@ -214,9 +219,10 @@ pub fn Allocator.free(edit self, handle: Handle) fails NotInUse {
   @caches.free(handle)
   if not @watches_frees { return }
 
-  @watches_frees = @is_reclaiming or @marks.count > 0
+  @watches_frees = @is_reclaiming or @marks.count > 0 or @caches.resets_any()
   if @is_reclaiming { @oldest_freed = min(@oldest_freed, serial_of(handle)) }
   if note_freed(@caches, edit @marks, spot_of(handle)) { @fruitless_size = 0 }
+  if @caches.resets_any() { @caches.reset(spot_of(handle)) }
 }
 
 // Says that the owner could do without an object, so that it may be offered to its kind's `evict`

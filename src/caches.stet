@@ -6,6 +6,7 @@
 
 part proofs/caches
 
+import hint
 import ./layout { Layout, Span, alignment, max_capacity, objects_are_apart, page_size }
 import ./page_lists { Page, PageLists, no_list }
 import ./page_pool { Order, PageCount, PagePool, lent_blocks_are_apart }
@@ -68,7 +69,13 @@ NotInUse is Shown {
 }
 
 // The layout is that of a slab of the usual size.
-type Cache { layout: Layout, lists: SlabLists, slabs_made: Int = 0, slabs_released: Int = 0 }
+type Cache {
+  layout: Layout,
+  lists: SlabLists,
+  auto_reset: Bool,
+  slabs_made: Int = 0,
+  slabs_released: Int = 0,
+}
 
 // What a cache holds now, and how many slabs have come and gone.
 pub data Stats {
@@ -97,6 +104,11 @@ pub type Caches {
   pub readonly live_count: Int,
   memory: List<u8>,
 
+  // What the constructors left in the slabs of caches that reset their objects, at the same
+  // addresses as in `memory`. Each object has its own copy, since a constructor runs only once and
+  // needn't build them all alike. It's empty until there's such a cache.
+  originals: List<u8> = [],
+
   // For each page, whether it has had objects in it. The others are still all zeros.
   is_dirty: List<Bool>,
   caches: List<Cache>,
@@ -113,6 +125,7 @@ pub type Caches {
 }
   claim serials_are_issued(@slabs, @last_serial)
   claim @memory.size == @pages.page_count * page_size and @is_dirty.size == @pages.page_count
+  claim @originals.size == if @caches.any(cache => cache.auto_reset) { @memory.size } else { 0 }
   claim @slabs.size() == @pages.page_count + @caches.size
   claim every index, cache in @caches {
     cache.lists.head == @pages.page_count + index and cache.lists.fits(@slabs)
@@ -188,15 +201,21 @@ pub fn Caches.new(page_count: PageCount) -> Caches {
   }
 }
 
-pub fn Caches.add(edit self, layout: Layout) -> CacheId {
+pub fn Caches.add(edit self, layout: Layout, auto_reset: Bool) -> CacheId {
   claim result.index == (old self).count() and @count() == (old self).count() + 1
   claim @layout_of(result) == layout
 
-  @caches.push(Cache { layout, lists: SlabLists.new(edit @slabs, Slab.blank()) })
+  // As with the pool, the machine only has to supply the pages of this that get written to.
+  if auto_reset and not @resets_any() { @originals = List.filled(@memory.size, u8(0)) }
+
+  @caches.push(Cache { layout, lists: SlabLists.new(edit @slabs, Slab.blank()), auto_reset })
   CacheId { index: u32(@caches.size - 1) }
 }
 
 pub fn Caches.has(self, id: CacheId) -> Bool { id.index < @caches.size }
+
+// Whether any cache resets its objects.
+pub fn Caches.resets_any(self) -> Bool { not @originals.is_empty() }
 
 // Whether a cache has a slab on its partial list or its empty list.
 pub fn Caches.has_room(self, id: CacheId) -> Bool {
@@ -339,6 +358,20 @@ pub inline fn Caches.free(edit self, handle: Handle) fails NotInUse {
   }
 }
 
+// Gives a free object the bytes that its constructor left in it, if its cache asks for that.
+pub fn Caches.reset(edit self, spot: Spot) {
+  require @is_free(spot)
+
+  // If this were compiled into `free`, kernels that never call it would be a little slower.
+  hint.no_inline()
+  slab = @slabs.record(spot.page)
+  if not @caches[slab.cache].auto_reset { return }
+
+  start = slab.address(spot.page, spot.slot)
+  end = start + slab.object_size
+  @memory[start..end].copy_from(@originals[start..end])
+}
+
 // Makes an empty slab out of free pages, and constructs each of its objects. It has the cache's
 // usual size, or else that of the largest free block. Returns false if that wouldn't hold an
 // object.
@@ -374,6 +407,10 @@ pub fn Caches.make_slab(edit self, id: CacheId, construct: fn(edit [u8])) -> Boo
   is_dirty.fill(true)
 
   visit_objects(edit @memory, page, layout, construct)
+  if cache.auto_reset {
+    @originals[slab_start..slab_end].copy_from(@memory[slab_start..slab_end])
+  }
+
   cache.lists.push_empty(edit @slabs, page)
   prove @keeps_other_lists(old self, page)
   @slabs.record(page) = Slab.new(id.index, layout)
@@ -523,6 +560,13 @@ fn Caches.largest_block_for(self, id: CacheId) -> Order? {
 
   order = try @pages.largest_order()
   if @caches[id.index].layout.fits_in(order) { order } else { none }
+}
+
+// Whether a spot has an object that isn't in use.
+fn Caches.is_free(self, spot: Spot) -> Bool {
+  @slabs.has(spot.page)
+    and @slabs.record(spot.page).slots.get(spot.slot) is some(word)
+    and word > max_serial
 }
 
 // Returns the slab that has a handle's object, if that object is still in use.
