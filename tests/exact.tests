@@ -24,6 +24,7 @@ type Step = now(Action) | when_asked(Action) | when_offered(Answer)
 
 type Event =
   | allocated(Int)
+  | found(Int)
   | refused
   | constructed(Int)
   | destroyed(Int)
@@ -37,6 +38,9 @@ fn next_number(edit last: u8) -> u8 {
   last = last +% 1
   last
 }
+
+// Each user notes the number that it finds, and adds this to it.
+const wear: u8 = 37
 
 // The real allocator
 
@@ -88,6 +92,9 @@ fn Kernel.perform(edit self, edit allocator: Allocator<Kernel>, action: Action) 
 
       @story.push(:allocated(allocator.address(handle) else panic("a new object is live")))
       @live.push(handle)
+      edit object = allocator.bytes(handle) else panic("a new object is live")
+      @story.push(:found(object[0]))
+      object[0] = object[0] +% wear
     }
     :free(pick) => if not @live.is_empty() {
       expect allocator.free(@live.swap_remove(Int(pick) % @live.size)) succeeds
@@ -116,8 +123,14 @@ fn Kernel.perform(edit self, edit allocator: Allocator<Kernel>, action: Action) 
 
 // The plain allocator. Each of its lists has its front at the end.
 
-data PlainSlab { page: Int, order: Int, numbers: List<u8>, free_slots: List<Int> }
-data PlainCache { size: Int, usual_order: Int, lists: [List<PlainSlab>; 3] = [[], [], []] }
+data PlainSlab { page: Int, order: Int, built: List<u8>, numbers: List<u8>, free_slots: List<Int> }
+
+data PlainCache {
+  size: Int,
+  usual_order: Int,
+  auto_reset: Bool,
+  lists: [List<PlainSlab>; 3] = [[], [], []],
+}
 
 data PlainObject {
   kind: Int,
@@ -186,7 +199,14 @@ fn Plain.make_slab(edit self, kind: Int, order: Int) -> Bool {
   numbers = List.filled_by(capacity, _ => next_number(edit @last_number))
   free_slots = List.filled_by(capacity, slot => slot).reversed()
   @story.grow_by(capacity, :constructed(cache.size))
-  cache.lists[Int(Occupancy.empty)].push(PlainSlab { page, order, numbers, free_slots })
+  cache.lists[Int(Occupancy.empty)].push(PlainSlab {
+    page,
+    order,
+    built: numbers,
+    numbers,
+    free_slots,
+  })
+
   true
 }
 
@@ -225,7 +245,11 @@ fn Plain.address(self, object: PlainObject) -> Int {
 
 fn Plain.free(edit self, at: Int) {
   object = @live.swap_remove(at)
-  @caches[object.kind].change(object.page, (edit each) => each.free_slots.push(object.slot))
+  auto_reset = @caches[object.kind].auto_reset
+  @caches[object.kind].change(object.page, (edit each) => {
+    each.free_slots.push(object.slot)
+    if auto_reset { each.numbers[object.slot] = each.built[object.slot] }
+  })
 }
 
 fn Plain.mark(edit self, at: Int) {
@@ -334,6 +358,10 @@ fn Plain.perform(edit self, action: Action) {
       object = found else return @story.push(:refused)
       @story.push(:allocated(@address(object)))
       @live.push(object)
+      @caches[kind].change(object.page, (edit each) => {
+        @story.push(:found(each.numbers[object.slot]))
+        each.numbers[object.slot] = each.numbers[object.slot] +% wear
+      })
     }
     :free(pick) => if not @live.is_empty() { @free(Int(pick) % @live.size) }
     :mark(pick) => if not @live.is_empty() { @mark(Int(pick) % @live.size) }
@@ -357,13 +385,14 @@ fn Plain.perform(edit self, action: Action) {
   }
 }
 
-// Returns the story that both told.
-fn compare(page_count: Int, sizes: [Int], steps: [Step]) -> List<Event> {
+// Returns the story that both told. `resets` has a bit for each kind that asks to be reset.
+fn compare(page_count: Int, sizes: [Int], steps: [Step], resets: u8 = 0) -> List<Event> {
   var allocator = Allocator<Kernel>.new(page_count)
   var kernel = Kernel {}
   var plain = Plain { page_count }
   for page in 0..page_count { plain.give_back(page, 0) }
   for kind, size in sizes {
+    auto_reset = (resets >> kind) & 1 == 1
     cache = allocator.add_cache(Kind {
       name: "kind {kind}",
       size,
@@ -371,11 +400,12 @@ fn compare(page_count: Int, sizes: [Int], steps: [Step]) -> List<Event> {
       destroy,
       reclaim: reclaim(_, _, kind),
       evict: evict(_, _, _, kind),
+      auto_reset,
     })
 
     usual_order = allocator.stats(cache).pages_per_slab.trailing_zeros()
     kernel.caches.push(cache)
-    plain.caches.push(PlainCache { size, usual_order })
+    plain.caches.push(PlainCache { size, usual_order, auto_reset })
   }
 
   for step in steps.list() + [Step.now(:look)] {
@@ -468,6 +498,15 @@ test "a pool of spare objects gets the plain answers" (
   seed: u32,
 ) {
   _ = compare(page_count, sizes, sparing_steps(seed, 400))
+}
+
+test "kinds that ask to be reset get the plain answers" (
+  page_count: SmallPool,
+  sizes: Sizes,
+  resets: u8,
+  seed: u32,
+) {
+  _ = compare(page_count, sizes, sparing_steps(seed, 200) + busy_steps(seed, 4, 60), resets)
 }
 
 test "spare objects in slabs of many sizes get the plain answers" {

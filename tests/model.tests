@@ -28,6 +28,9 @@ type Step = now(Action) | when_asked(Action)
 // The plain version is also the allocator's kernel, so it sees every callback.
 type Plain {
   page_count: Int,
+
+  // It has a bit for each kind that asks to be reset.
+  resets: u8,
   caches: List<CacheId> = [],
   slabs: List<PlainSlab> = [],
   live: List<Handle> = [],
@@ -60,8 +63,14 @@ fn construct(edit plain: Plain, edit object: [u8], kind: Int) {
 
 fn destroy(edit plain: Plain, edit object: [u8], kind: Int) {
   expect object.size == sizes[kind]
+  if plain.asks_for_reset(kind) { expect is_as_constructed(object) }
   plain.destroyed.push(object.load_le32(0))
 }
+
+// The number is checked against the slab's own list.
+fn is_as_constructed(object: [u8]) -> Bool { object[4..] == List.filled(object.size - 4, u8(0)) }
+
+fn Plain.asks_for_reset(self, kind: Int) -> Bool { (@resets >> kind) & 1 == 1 }
 
 fn reclaim(edit plain: Plain, edit allocator: Allocator<Plain>, kind: Int) {
   plain.check_callback(allocator)
@@ -185,16 +194,24 @@ fn Plain.allocate(edit self, edit allocator: Allocator<Plain>, kind: Int) {
 fn Plain.note_allocated(edit self, kind: Int, handle: Handle, edit bytes: [u8]) {
   number = bytes.load_le32(0)
   had_partial = @has_slab(kind, :partial)
+  auto_reset = @asks_for_reset(kind)
   edit home = @slabs.first_where(each => each.objects.any(object => object.number == number))
     else panic("the object was constructed, and not destroyed")
 
   expect home.kind == kind and (home.occupancy() == :partial) == had_partial
   edit object = home.objects.first_where(each => each.number == number) else panic("it's there")
-  expect object.handle is none and bytes.load_le32(bytes.size - 4) == object.mark
+  expect object.handle is none
+  expect if auto_reset {
+    is_as_constructed(bytes)
+  } else {
+    bytes.load_le32(bytes.size - 4) == object.mark
+  }
+
   expect not @live.has(handle) and not @freed.has(handle)
 
   object.handle = handle
   object.mark = u32(@live.size + @freed.size + 1)
+  bytes[4..].fill(255)
   bytes.store_le32(bytes.size - 4, object.mark)
   @live.push(handle)
 }
@@ -288,8 +305,8 @@ fn PlainSlab.compare_objects(self, allocator: Allocator<Plain>) {
   }
 }
 
-fn run(page_count: Int, steps: [Step]) {
-  var allocator = Allocator<Plain>.new(page_count), plain = Plain { page_count }
+fn run(page_count: Int, steps: [Step], resets: u8 = 0) {
+  var allocator = Allocator<Plain>.new(page_count), plain = Plain { page_count, resets }
   for kind, size in sizes {
     plain.caches.push(allocator.add_cache(Kind {
       name: "kind {kind}",
@@ -298,6 +315,7 @@ fn run(page_count: Int, steps: [Step]) {
       destroy: destroy(_, _, kind),
       reclaim: reclaim(_, _, kind),
       evict: evict(_, _, _, kind),
+      auto_reset: plain.asks_for_reset(kind),
     }))
   }
 
@@ -339,9 +357,9 @@ test "it agrees with the plain version while pages are short" (page_count: Small
   run(page_count, steps)
 }
 
-test "it agrees with the plain version while objects are spare" (page_count: SmallPool, seed: u32) {
+fn sparing_steps(seed: Int) -> List<Step> {
   var rng = random.new(seed)
-  steps = List<Step>.filled_by(150, _ => {
+  List<Step>.filled_by(150, _ => {
     pick = u8(rng.below(256))
     action: Action = match rng.below(20) {
       0..=6 => :allocate(pick)
@@ -353,6 +371,16 @@ test "it agrees with the plain version while objects are spare" (page_count: Sma
 
     if rng.below(6) == 0 { :when_asked(action) } else { :now(action) }
   })
+}
 
-  run(page_count, steps)
+test "it agrees with the plain version while objects are spare" (page_count: SmallPool, seed: u32) {
+  run(page_count, sparing_steps(seed))
+}
+
+test "it agrees with the plain version when kinds ask to be reset" (
+  page_count: SmallPool,
+  resets: u8,
+  seed: u32,
+) {
+  run(page_count, sparing_steps(seed), resets)
 }
