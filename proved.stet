@@ -3,7 +3,7 @@
 import ./slab { Allocator, CacheId, Handle, Kind, live_objects_never_overlap }
 import ./src/caches
 
-// A write lands in the object that it's meant for, and changes no other.
+// A write lands in the object that it's meant for, and changes no other, even one that's free.
 pub fn write_byte(
   edit allocator: Allocator<Int>,
   handle: Handle,
@@ -13,10 +13,13 @@ pub fn write_byte(
 ) {
   claim if allocator.bytes(handle) is some(bytes) { bytes.get(at) == byte }
   claim if other != handle { allocator.bytes(other) == (old allocator).bytes(other) }
+  claim if (old allocator).is_tidy() { allocator.is_tidy() }
 
   proof if other != handle and allocator.is_live(handle) and allocator.is_live(other) {
     live_objects_never_overlap(allocator, handle, other)
   }
+
+  proof if allocator.is_live(handle) { slab.free_objects_are_out_of_reach(allocator, handle) }
 
   edit object = allocator.bytes(handle) else return
   object[at] = byte

@@ -98,7 +98,7 @@ pub proof fn objects_are_apart(layout: Layout, slot: Size, later_slot: Size) {
   require slot < layout.capacity
   claim layout.offset(slot) % alignment == 0
   claim layout.offset(slot) + layout.object_size <= layout.page_count() * page_size
-  claim if slot < later_slot < layout.capacity {
+  claim if slot < later_slot <= layout.capacity {
     layout.offset(slot) + layout.object_size <= layout.offset(later_slot)
   }
 }
