@@ -31,3 +31,4 @@ check() {
 
 check 1 "4 tasks in use"
 check 2 "offered [4096, 6144]"
+check 3 "began as RRRRRRRRRR"
