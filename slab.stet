@@ -234,10 +234,14 @@ pub fn Allocator.free(edit self, handle: Handle) fails NotInUse {
   @caches.free(handle)
   if not @watches_frees { return }
 
-  @watches_frees = @is_reclaiming or @marks.count > 0 or @caches.resets_any()
+  if @caches.resets_any() {
+    @caches.reset(handle)
+  } else {
+    @watches_frees = @is_reclaiming or @marks.count > 0
+  }
+
   if @is_reclaiming { @oldest_freed = min(@oldest_freed, serial_of(handle)) }
   if note_freed(@caches, edit @marks, spot_of(handle)) { @fruitless_size = 0 }
-  if @caches.resets_any() { @caches.reset(handle) }
 }
 
 // Says that the owner could do without an object, so that it may be offered to its kind's `evict`
