@@ -54,3 +54,59 @@ owner has already accepted that.
 - What README.md calls proved. Its rules for offers said too much, since `stet prove` passed on two
   altered copies. One never called `start_offers`, so it offered nothing (tests/offers.tests catches
   that). The other offered a mark that wasn't the oldest, and gave `evict` another object's handle.
+
+## 2027-01-07, at 2cb22b8
+I looked where the review above didn't, and found no new bug. The code hasn't changed since then, so
+its bug and its questions are still open.
+
+### For the owner to decide
+README.md names the first two costs, so I don't count them as bugs, but each can make one allocation
+take minutes. The answers were right. Times are rough, since other runs shared the machine.
+
+**May an offer take time in proportion to its block?** The ticket for marks only allows that for
+choosing one. Allocate one 64-byte note, fill the other pages with 24-byte timers, and mark every
+timer. Then ask for one object of half the pool's size. `evict` frees each timer, and in the last
+column it also allocates a note and frees it, which changes no offer.
+
+| Pages | Offers | Only frees | Also uses a note |
+|-|-|-|-|
+| 16,384 | 1,392,640 | 0.2 s | 20 s |
+| 32,768 | 2,785,280 | not timed | 2 minutes |
+| 65,536 | 5,570,560 | 1.1 s | 11 minutes |
+
+It's slow too if `evict` frees a second spare object, as in that ticket's case 7. With 256-byte
+tasks in 65,536 pages, that takes 39 s, and freeing one at a time takes 0.1 s. It needs a very large
+object: for one of 8 MiB, the run with notes takes 1.3 s.
+
+**May one mark make a single refusal take minutes?** Fill the pool with 4,096-byte buffers, whose
+reclaim callback frees one each time: those on pages 3, 5, 7 and so on. Mark the buffer on page 0,
+and ask for a 4,112-byte pipe. It's refused after the same calls either way, and nothing is offered.
+This is like the bug above, but it all happens in one allocation, so try it when that's mended.
+
+| Pages | Without the mark | With it |
+|-|-|-|
+| 16,384 | under 1 ms | 0.4 s |
+| 65,536 | 3 ms | 10 s |
+| 262,144 | 14 ms | 149 s |
+
+**May caches that are never used slow a full pool?** In 256 pages, allocate five million 4,096-byte
+buffers, whose reclaim callback frees one each time. That takes 0.2 s. If idle caches are added
+after the buffers', it takes 0.6 s with 200 of them, 4 s with 1,000 and 47 s with 10,000. A teaching
+kernel is unlikely to have so many.
+
+### What I tried
+- A project of its own that adds the whole folder, with a copy of demo/kernel.stet, as README.md
+  suggests. It runs and releases, also with a callback that allocates.
+- Misuse from that project. The compiler refuses to let it keep an object's bytes across a `free`,
+  write through a read-only allocator, copy the allocator, or build a handle or an id with braces.
+- 156 random runs in pools of 513 to 2,097,153 pages, none a power of two, with addresses up to
+  8 GiB. They had 1.9 million allocations and 570,000 offers. No objects overlapped or were spoiled,
+  each constructor got zeros, each object was destroyed once, and at the end every buddy was joined.
+  Their callbacks had stored arguments, and added caches. One such run was clean under valgrind.
+- Callbacks with a large stored argument, and two kinds that take turns with the last free page.
+  Both run millions of operations in under a second.
+- Memory with and without `auto_reset`, and 50 allocators made and dropped in turn. It's as
+  README.md says, and doesn't grow. But in a `--dev` build, a kind that asks doubled the peak while
+  it had only one page in 512. In an ordinary build it added 1 MiB.
+- demo/workload.stet under `stet run`, which takes about 2 s for each pool, and slab.tests as
+  JavaScript, which passes.
