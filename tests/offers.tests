@@ -323,3 +323,23 @@ test "what offers free before the first round doesn't earn a second one" {
   expect pool.allocate(:buffer) fails OutOfMemory { .. }
   expect pool.kernel.calls == offers(0, 2) + round_from(:buffer)
 }
+
+test "each choice of a block sees what was freed, allocated, unmarked and marked since the last" {
+  var pool = Pool.filled()
+  pool.mark(numbers(0, 63))
+  expect pool.new_address(:buffer) == 0
+
+  pool.allocator.free(pool.kernel.first[16])
+  new_task = pool.allocate(:task)
+  expect pool.allocator.address(new_task) == 4096
+  pool.allocator.unmark_spare(pool.kernel.first[32])
+  expect pool.new_address(:buffer) == 3 * page_size and pool.kernel.calls == offers(48, 63)
+
+  expect pool.allocate(:buffer) fails OutOfMemory { name: "buffer" }
+  expect pool.kernel.calls == round_from(:buffer)
+
+  pool.allocator.mark_spare(new_task)
+  pool.allocator.free(pool.kernel.first[32])
+  expect pool.new_address(:buffer) == 2 * page_size and pool.kernel.calls == offers(33, 47)
+  expect pool.new_address(:buffer) == page_size and pool.kernel.calls == offers(16, 31)
+}
