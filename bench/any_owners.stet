@@ -1,0 +1,190 @@
+// A kernel whose habits are drawn from a seed: what fills its pool, what it marks, which sizes it
+// asks for in turn, and what it does in each sort of callback and between allocations.
+// test/any_owners.sh counts the instructions for each of its calls and callbacks.
+//
+// It takes the seed and the number of pages, and prints how many calls and callbacks it had.
+
+import random
+import slab { Allocator, CacheId, Handle, Kind, page_size }
+
+// The run goes on until it has had this many, after it has filled the pool.
+const calls_per_page = 20
+
+// All but the last are done to an object that's chosen at random.
+type Action = free | mark | unmark | mark_afresh | replace | use_a_note
+
+type Verdict = free | keep | keep_and_mark
+
+data Habits {
+  filler_size: Int,
+
+  // Of the objects that fill the pool, one in this many stays in use.
+  live_spacing: Int,
+
+  // Of those, one in this many is spare, or else is the only one that isn't.
+  mark_spacing: Int,
+  marks_most: Bool,
+
+  // The orders of the blocks that it asks for in turn.
+  orders: List<Int>,
+  verdict: Verdict,
+  when_offered: List<Action>,
+  when_asked: List<Action>,
+  between: List<Action>,
+}
+
+type Tables {
+  habits: Habits,
+  rng: random.Rng,
+  fillers: CacheId? = none,
+  notes: CacheId? = none,
+
+  // Some of these have been freed.
+  objects: List<Handle> = [],
+
+  // An owner that always frees something would never let an allocation be refused.
+  reclaims_left: Int = 0,
+  calls: Int = 0,
+}
+
+fn pick<T: Copy + Owned>(edit rng: random.Rng, choices: [T]) -> T {
+  choices[rng.below(choices.size)]
+}
+
+fn some_actions(edit rng: random.Rng) -> List<Action> {
+  List.filled_by(rng.below(3), _ => pick(edit rng, Action.all))
+}
+
+fn Habits.draw(edit rng: random.Rng, page_count: Int) -> Habits {
+  Habits {
+    filler_size: pick(edit rng, [256, 1024, 1500, 4096, 4112]),
+    live_spacing: pick(edit rng, [1, 1, 3]),
+    mark_spacing: pick(edit rng, [2, 50, 5 * page_count]),
+    marks_most: rng.below(4) > 0,
+    orders: List.filled_by(rng.between(1, 4), _ => rng.below(4)),
+    verdict: pick(edit rng, Verdict.all),
+    when_offered: some_actions(edit rng),
+    when_asked: some_actions(edit rng),
+    between: some_actions(edit rng),
+  }
+}
+
+fn Tables.allocate(edit self, edit allocator: Allocator<Tables>, cache: CacheId?) -> Handle? {
+  @calls += 1
+  allocator.allocate(cache else panic("the caches are added first"), edit self) catch _ { none }
+}
+
+fn Tables.free(edit self, edit allocator: Allocator<Tables>, handle: Handle) {
+  @calls += 1
+  allocator.free(handle) catch _ {}
+}
+
+fn Tables.mark(
+  edit self,
+  edit allocator: Allocator<Tables>,
+  handle: Handle,
+  is_spare: Bool = true,
+) {
+  @calls += 1
+  if is_spare {
+    allocator.mark_spare(handle) catch _ {}
+  } else {
+    allocator.unmark_spare(handle) catch _ {}
+  }
+}
+
+fn Tables.perform(edit self, edit allocator: Allocator<Tables>, action: Action) {
+  at = @rng.below(@objects.size)
+  handle = @objects[at]
+  match action {
+    :free => @free(edit allocator, handle)
+    :mark => @mark(edit allocator, handle)
+    :unmark => @mark(edit allocator, handle, false)
+    :mark_afresh => {
+      @mark(edit allocator, handle, false)
+      @mark(edit allocator, handle)
+    }
+    :replace => {
+      @free(edit allocator, handle)
+
+      // allow(may-not-terminate): a callback's own allocation calls no callback.
+      @objects[at] = @allocate(edit allocator, @fillers) else return
+    }
+    :use_a_note => {
+      note = @allocate(edit allocator, @notes) else return
+      @free(edit allocator, note)
+    }
+  }
+}
+
+fn evict(edit tables: Tables, edit allocator: Allocator<Tables>, handle: Handle) {
+  tables.calls += 1
+  match tables.habits.verdict {
+    :free => tables.free(edit allocator, handle)
+    :keep => {}
+    :keep_and_mark => tables.mark(edit allocator, handle)
+  }
+
+  for at in 0..tables.habits.when_offered.size {
+    tables.perform(edit allocator, tables.habits.when_offered[at])
+  }
+}
+
+fn reclaim(edit tables: Tables, edit allocator: Allocator<Tables>) {
+  tables.calls += 1
+  if tables.reclaims_left == 0 { return }
+  tables.reclaims_left -= 1
+  for at in 0..tables.habits.when_asked.size {
+    tables.perform(edit allocator, tables.habits.when_asked[at])
+  }
+}
+
+// Fills the pool, and then thins it out and marks it.
+fn Tables.fill(edit self, edit allocator: Allocator<Tables>) {
+  var all = List<Handle>()
+  while @allocate(edit allocator, @fillers) is some(handle) { all.push(handle) }
+  for at, handle in all {
+    if (at + 1) % @habits.live_spacing == 0 {
+      @objects.push(handle)
+    } else {
+      @free(edit allocator, handle)
+    }
+  }
+
+  for at, handle in copy @objects {
+    if (at % @habits.mark_spacing == 0) != @habits.marks_most { @mark(edit allocator, handle) }
+  }
+}
+
+fn main() {
+  numbers = Env.args().map(arg => arg.to_int() else panic("not a number"))
+  [seed, page_count] = numbers else panic("it takes two numbers")
+
+  var rng = random.new(seed), allocator = Allocator<Tables>.new(page_count)
+  habits = Habits.draw(edit rng, page_count)
+  var tables = Tables { habits, rng }
+  tables.fillers =
+    allocator.add_cache(Kind { name: "filler", size: habits.filler_size, reclaim, evict })
+  tables.notes = allocator.add_cache(Kind { name: "note", size: 64 })
+  wanted = habits.orders.map(order => {
+    allocator.add_cache(Kind { name: "wanted", size: page_size << order, reclaim, evict })
+  })
+
+  // This one stays, so that there's always room for another.
+  _ = tables.allocate(edit allocator, tables.notes)
+  tables.fill(edit allocator)
+
+  last_call = tables.calls + calls_per_page * page_count
+  var turn = 0
+  while tables.calls < last_call {
+    tables.reclaims_left = 8
+    if tables.allocate(edit allocator, wanted[turn % wanted.size]) is some(handle) {
+      tables.objects.push(handle)
+    }
+
+    for action in habits.between { tables.perform(edit allocator, action) }
+    turn += 1
+  }
+
+  Console.print("{tables.calls}")
+}
