@@ -67,3 +67,17 @@ pub fn BlockCosts.first_page(self, block: Block) -> Page? {
 }
 
 fn joined(low_half: Cost, high_half: Cost) -> Cost { min(low_half + high_half, blocked) }
+
+// The claims above are written in terms of these definitions, which are never compiled.
+
+// A block has the pages from its start up to, but not including, its end.
+pub spec fn Block.start(self) -> Int { Int(@index) << @order }
+
+pub spec fn Block.end(self) -> Int { (Int(@index) + 1) << @order }
+
+pub spec fn Block.has_page(self, page: Int) -> Bool { @start() <= page < @end() }
+
+// Whether it has this many pages, and is inside the pool.
+pub spec fn Block.fits(self, size: Int, page_count: Int) -> Bool {
+  1 << @order == size and @end() <= page_count
+}

@@ -7,84 +7,93 @@
 
 part proofs/clearing
 
+import ./block_costs { Block, BlockCosts, Cost, blocked }
 import ./caches { Caches, Spot }
 import ./layout { max_capacity }
 import ./marks { Marks }
 import ./page_lists { Page }
-import ./page_pool { PageCount }
+import ./page_pool { Order, PageCount }
+import ./ranking { Ranking }
 import ./slab_marks { Mark }
 import ./slabs { max_serial }
+import ./worklist { Worklist }
 
-// The pages from `start` up to, but not including, `end`.
-pub data Block { start: Page, end: Page }
+// What it would cost to clear each block. It's kept from one allocation to the next, so that only
+// what has changed is looked at again.
+pub type Survey {
+  costs: BlockCosts,
+
+  // There's one for each size of block that has been asked for.
+  rankings: List<Ranking> = [],
+
+  // The pages whose slabs have had an object allocated, freed, marked or unmarked since they were
+  // last looked at.
+  changed: Worklist,
+
+  // The pages that had a mark too late for this cutoff. They're looked at again once it has moved,
+  // since a later allocation may offer those objects.
+  late: Worklist,
+  cutoff: Int = 0,
+}
+
+pub fn Survey.new(page_count: PageCount) -> Survey {
+  Survey {
+    costs: BlockCosts.new(page_count),
+    changed: Worklist.full(page_count),
+    late: Worklist.empty(page_count),
+  }
+}
+
+// Notes that an object has been allocated, freed, marked or unmarked, if there's a survey yet.
+pub inline fn note_change(edit survey: Survey?, spot: Spot) {
+  if edit survey is some(kept) { kept.changed.add(spot.page) }
+}
 
 // Of the blocks of this many pages that qualify, returns the first with the fewest objects.
-pub fn choose_block(caches: Caches, marks: Marks, size: PageCount) -> Block? {
+pub fn Survey.choose_block(edit self, caches: Caches, marks: Marks, size: PageCount) -> Block? {
+  require size.is_power_of_two()
   claim (result is not none) == has_block_to_clear(caches, marks, size)
-  claim is_best_before(caches.pages.page_count, result, caches, marks, size)
+  claim is_best(result, caches, marks, size)
 
-  var best: Block? = none, fewest = 0
-  for index in 0..caches.pages.page_count / size {
-    invariant is_best_before(index * size, best, caches, marks, size)
-    invariant if best is some(chosen) {
-      fewest == chosen.offer_count(marks) and chosen.start < index * size
-    }
-
-    block = Block { start: u32(index * size), end: u32(index * size + size) }
-
-    // No other block starts inside this one, so the search skips none.
-    prove every other: Block {
-      if other.is_aligned(size, caches.pages.page_count)
-          and block.start <= other.start < block.end {
-        other == block
-      }
-    }
-
-    count = block.count_offers(caches, marks) else continue
-    if best is none or count < fewest {
-      best = block
-      fewest = count
-    }
-  }
-
-  prove every other: Block {
-    if other.is_aligned(size, caches.pages.page_count) {
-      other.start < caches.pages.page_count / size * size
-    }
-  }
-
-  best
+  @catch_up(caches, marks)
+  order = size.trailing_zeros()
+  at = @rankings.find_where(each => each.order == order) else @rankings.size
+  if at == @rankings.size { @rankings.push(Ranking.new(@costs, order)) }
+  @rankings[at].cheapest(@costs)
 }
 
-// How many offers it would take to clear the block. Returns none if it doesn't qualify, because it
-// has an object that can't be offered, or no object at all.
-pub fn Block.count_offers(self, caches: Caches, marks: Marks) -> Int? {
-  claim (result is not none) == @qualifies(caches, marks)
-  claim if result is some(total) { total == @offer_count(marks) }
-  claim never panics
-
-  var count = 0
-  for page in @start..@end {
-    invariant count == offers_between(marks, @start, page)
-    invariant (count > 0)
-      == any done: Page { @start <= done < page and marks.offerable_at(done) > 0 }
-    invariant every done: Page {
-      if @start <= done < page { is_clearable(caches, marks, done) }
-    }
-
-    if not is_clearable(caches, marks, page) { return none }
-    count += marks.offerable_at(page)
+fn Survey.catch_up(edit self, caches: Caches, marks: Marks) {
+  if @cutoff != marks.cutoff {
+    while @late.pop() is some(page) { @changed.add(page) }
+    @cutoff = marks.cutoff
   }
 
-  if count > 0 { count } else { none }
+  while @changed.pop() is some(page) {
+    if marks.has_late_mark(page) { @late.add(page) }
+    if @costs.set(page, cost_of(caches, marks, page)) {
+      for edit each in @rankings { each.note(page) }
+    }
+  }
 }
 
-// Ends any mark of an object that has just been freed. Returns whether a block may have come to
-// qualify, because that was its slab's last object that couldn't be offered.
-pub fn note_freed(caches: Caches, edit marks: Marks, spot: Spot) -> Bool {
-  was_in_the_way = not marks.can_offer(spot)
-  marks.remove(spot)
-  was_in_the_way and is_clearable(caches, marks, spot.page)
+// Whether a block has objects, and they can all be offered.
+pub fn still_qualifies(block: Block, caches: Caches, marks: Marks) -> Bool {
+  var has_object = false
+  for page in pages_of(block).0..pages_of(block).1 {
+    if not is_clearable(caches, marks, page) { return false }
+    if marks.offerable_at(page) > 0 { has_object = true }
+  }
+
+  has_object
+}
+
+pub fn pages_of(block: Block) -> (Page, Page) {
+  (block.index << block.order, (block.index + 1) << block.order)
+}
+
+// How many offers it would take to clear the slab that starts at a page.
+fn cost_of(caches: Caches, marks: Marks, page: Page) -> Cost {
+  if is_clearable(caches, marks, page) { marks.offerable_at(page) } else { blocked }
 }
 
 // Whether every object that's in use in the slab that starts at a page can be offered.
@@ -105,46 +114,39 @@ pub spec fn marks_are_live(caches: Caches, marks: Marks) -> Bool {
 
 pub spec fn has_block_to_clear(caches: Caches, marks: Marks, size: Int) -> Bool {
   any block: Block {
-    block.is_aligned(size, caches.pages.page_count) and block.qualifies(caches, marks)
+    block.fits(size, caches.pages.page_count) and qualifies(block, caches, marks)
   }
 }
 
-pub spec fn Block.qualifies(self, caches: Caches, marks: Marks) -> Bool {
+pub spec fn qualifies(block: Block, caches: Caches, marks: Marks) -> Bool {
   (every page: Page {
-    if @start <= page < @end { is_clearable(caches, marks, page) }
-  }) and any page: Page { @start <= page < @end and marks.offerable_at(page) > 0 }
+    if block.has_page(page) { is_clearable(caches, marks, page) }
+  }) and any page: Page { block.has_page(page) and marks.offerable_at(page) > 0 }
 }
 
-// Whether it has this many pages, starts at a multiple of that, and is inside the pool.
-spec fn Block.is_aligned(self, size: Int, page_count: Int) -> Bool {
-  opaque
-
-  size > 0 and @start % size == 0 and @end == @start + size and @end <= page_count
+spec fn offer_count(block: Block, marks: Marks) -> Int {
+  offers_between(marks, block.start(), block.end())
 }
 
-spec fn Block.offer_count(self, marks: Marks) -> Int { offers_between(marks, @start, @end) }
-
-spec fn offers_between(marks: Marks, start: Page, end: Page) -> Int {
-  if end <= start {
+spec fn offers_between(marks: Marks, start: Int, end: Int) -> Int {
+  if end <= max(start, 0) or end > 1 << 32 {
     0
   } else {
-    offers_between(marks, start, u32(end - 1)) + marks.offerable_at(u32(end - 1))
+    offers_between(marks, start, end - 1) + marks.offerable_at(u32(end - 1))
   }
 }
 
-// Whether a block qualifies, and beats every other that does and starts before this page.
-spec fn is_best_before(page: Int, best: Block?, caches: Caches, marks: Marks, size: Int) -> Bool {
+// Whether a block qualifies, and beats every other of this size that does.
+spec fn is_best(best: Block?, caches: Caches, marks: Marks, size: Int) -> Bool {
   (if best is some(chosen) {
-    chosen.is_aligned(size, caches.pages.page_count) and chosen.qualifies(caches, marks)
+    chosen.fits(size, caches.pages.page_count) and qualifies(chosen, caches, marks)
   })
     and every other: Block {
-      if other.start < page
-          and other.is_aligned(size, caches.pages.page_count)
-          and other.qualifies(caches, marks) {
+      if other.fits(size, caches.pages.page_count) and qualifies(other, caches, marks) {
         best is some(chosen)
-          and (chosen.offer_count(marks) < other.offer_count(marks)
-            or (chosen.offer_count(marks) == other.offer_count(marks)
-              and chosen.start <= other.start))
+          and (offer_count(chosen, marks) < offer_count(other, marks)
+            or (offer_count(chosen, marks) == offer_count(other, marks)
+              and chosen.start() <= other.start()))
       }
     }
 }

@@ -97,6 +97,9 @@ pub fn Marks.offerable_at(self, page: Page) -> MarkCount {
   @slabs.get(page)?.count_up_to(@cutoff) else 0
 }
 
+// Whether any of them was marked too late for that.
+pub fn Marks.has_late_mark(self, page: Page) -> Bool { @offerable_at(page) != @count_at(page) }
+
 // Marks one of a cache's objects, unless it has a mark already.
 pub fn Marks.add(edit self, cache: CacheId, spot: Spot) {
   require @has_cache(cache) and spot.page < @page_count and spot.slot < max_capacity
