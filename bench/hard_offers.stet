@@ -22,18 +22,26 @@ type Job =
   // A buffer is spare, but its neighbor isn't, while reclaim callbacks free every other page.
   | one_buffer
 
+  // Timers make way for an object of half the pool, and their owner uses a note for each.
+  | busy_owner
+
   // The rest start with a pool of spare tasks.
   | buffers
   | kept_tasks
   | kinds_in_turn
   | highest_first
+  | tasks_in_pairs
+
+  // Only the last task in each half of the pool is left, and its owner keeps it every time.
+  | nearly_empty
 
 // What an owner does with an offer.
-type Policy = free | keep_and_mark
+type Policy = free | keep_and_mark | free_and_use_a_note | free_with_next_task
 
 type Tables {
   policy: Policy = :free,
   caches: List<CacheId> = [],
+  tasks: List<Handle> = [],
 
   // Their owner's reclaim callback frees the last of these each time.
   reclaimable: List<Handle> = [],
@@ -50,14 +58,26 @@ fn check(is_right: Bool, what: Str) {
 }
 
 fn evict(edit tables: Tables, edit allocator: Allocator<Tables>, handle: Handle) {
-  tables.offered.push(allocator.address(handle) else panic("an offered object is live"))
-  tables.answer(edit allocator, handle) catch e { panic("{e}") }
+  tables.answer(edit allocator, handle) catch _ { panic("a call in a callback failed") }
 }
 
 fn Tables.answer(edit self, edit allocator: Allocator<Tables>, handle: Handle) {
+  address = allocator.address(handle) else panic("an offered object is live")
+  @offered.push(address)
   match @policy {
     :free => allocator.free(handle)
     :keep_and_mark => allocator.mark_spare(handle)
+    :free_and_use_a_note => {
+      allocator.free(handle)
+
+      // allow(may-not-terminate): a callback's own allocation calls no callback.
+      note = allocator.allocate(@caches[Int(Resource.note)], edit self)
+      allocator.free(note)
+    }
+    :free_with_next_task => {
+      allocator.free(handle)
+      allocator.free(@tasks[address / Resource.task.size + 1])
+    }
   }
 }
 
@@ -84,6 +104,10 @@ fn Kernel.new(page_count: Int) -> Kernel {
 fn Kernel.allocate(edit self, kind: Resource) -> Handle {
   @tables.offered.clear()
   @allocator.allocate(@tables.caches[Int(kind)], edit @tables)
+}
+
+fn Kernel.add_half_pool_cache(edit self) -> CacheId {
+  @allocator.add_cache(Kind { name: "half", size: @page_count / 2 * page_size })
 }
 
 fn Kernel.allocate_many(edit self, kind: Resource, count: Int) -> List<Handle> {
@@ -145,10 +169,47 @@ fn Kernel.refuse_a_pipe(edit self) {
   check(@allocator.free_pages() == half - 1, "number of free pages")
 }
 
+fn Kernel.evict_timers(edit self) {
+  per_page = page_size / Resource.timer.size
+  _ = @allocate(:note)
+  for timer in @allocate_many(:timer, (@page_count - 1) * per_page) { @allocator.mark_spare(timer) }
+
+  @tables.policy = :free_and_use_a_note
+  half = @page_count / 2
+  large = @allocator.allocate(@add_half_pool_cache(), edit @tables)
+  check(@allocator.address(large) == half * page_size, "address")
+  addresses = List.filled_by(half * per_page, at => {
+    (half + at / per_page) * page_size + at % per_page * Resource.timer.size
+  })
+
+  check(@tables.offered == addresses, "offers")
+}
+
+fn Kernel.refuse_half_the_pool(edit self) {
+  tasks = @fill_with_spare_tasks()
+  for number, task in tasks {
+    if (number + 1) % (tasks.size / 2) != 0 { @allocator.free(task) }
+  }
+
+  @tables.policy = :keep_and_mark
+  cache = @add_half_pool_cache()
+  addresses = [@page_count / 2, @page_count].map(end => end * page_size - Resource.task.size)
+  for _ in 0..1_000_000 {
+    @tables.offered.clear()
+    _ = @allocator.allocate(cache, edit @tables) catch _ {
+      check(@tables.offered == addresses, "offers")
+      continue
+    }
+
+    panic("it wasn't refused")
+  }
+}
+
 fn Kernel.perform(edit self, job: Job) {
   match job {
     :one_timer => @replace_zombies()
     :one_buffer => @refuse_a_pipe()
+    :busy_owner => @evict_timers()
     :buffers => {
       _ = @fill_with_spare_tasks()
       for page in 0..@page_count { @expect_page(:buffer, page, tasks_per_page) }
@@ -178,6 +239,14 @@ fn Kernel.perform(edit self, job: Job) {
         @expect_page(:buffer, page, tasks_per_page - 1)
       }
     }
+    :tasks_in_pairs => {
+      @tables.tasks = @fill_with_spare_tasks()
+      @tables.policy = :free_with_next_task
+      large = @allocator.allocate(@add_half_pool_cache(), edit @tables)
+      check(@allocator.address(large) == 0, "address")
+      @expect_offers(@tables.tasks.size / 4, 2 * Resource.task.size)
+    }
+    :nearly_empty => @refuse_half_the_pool()
   }
 }
 

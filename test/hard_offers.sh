@@ -15,5 +15,8 @@ run buffers 65536
 run kept_tasks 65536
 run kinds_in_turn 65536
 run highest_first 65536
+run busy_owner 32768
+run tasks_in_pairs 65536
+run nearly_empty 65536
 
 exit $failed
