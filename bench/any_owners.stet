@@ -2,7 +2,8 @@
 // asks for in turn, and what it does in each sort of callback and between allocations.
 // test/any_owners.sh counts the instructions for each of its calls and callbacks.
 //
-// It takes the seed and the number of pages, and prints how many calls and callbacks it had.
+// Its arguments are the seed, the number of pages, and the order of the smallest block that it may
+// ask for. It prints how many calls and callbacks it had.
 
 import random
 import slab { Allocator, CacheId, Handle, Kind, page_size }
@@ -10,8 +11,11 @@ import slab { Allocator, CacheId, Handle, Kind, page_size }
 // The run goes on until it has had this many, after it has filled the pool.
 const calls_per_page = 20
 
-// All but the last are done to an object that's chosen at random.
-type Action = free | mark | unmark | mark_afresh | replace | use_a_note
+// All but the first are done to an object that's chosen at random.
+type Action = use_a_note | free | mark | unmark | mark_afresh | replace
+
+// The others soon spoil every large block, so half of the kernels keep to these.
+const gentle_actions: List<Action> = [:use_a_note, :free, :mark]
 
 type Verdict = free | keep | keep_and_mark
 
@@ -51,21 +55,25 @@ fn pick<T: Copy + Owned>(edit rng: random.Rng, choices: [T]) -> T {
   choices[rng.below(choices.size)]
 }
 
-fn some_actions(edit rng: random.Rng) -> List<Action> {
-  List.filled_by(rng.below(3), _ => pick(edit rng, Action.all))
+fn some_actions(edit rng: random.Rng, is_gentle: Bool) -> List<Action> {
+  List.filled_by(
+    rng.below(3),
+    _ => pick(edit rng, if is_gentle { gentle_actions[..] } else { Action.all }),
+  )
 }
 
-fn Habits.draw(edit rng: random.Rng, page_count: Int) -> Habits {
+fn Habits.draw(edit rng: random.Rng, page_count: Int, least_order: Int) -> Habits {
+  is_gentle = rng.below(2) == 0
   Habits {
     filler_size: pick(edit rng, [256, 1024, 1500, 4096, 4112]),
-    live_spacing: pick(edit rng, [1, 1, 3]),
-    mark_spacing: pick(edit rng, [2, 50, 5 * page_count]),
+    live_spacing: pick(edit rng, [1, 1, 1 + (2 << least_order)]),
+    mark_spacing: pick(edit rng, [2, 50 << least_order, 16 * page_count]),
     marks_most: rng.below(4) > 0,
-    orders: List.filled_by(rng.between(1, 4), _ => rng.below(4)),
+    orders: List.filled_by(rng.between(1, 4), _ => least_order + rng.below(4)),
     verdict: pick(edit rng, Verdict.all),
-    when_offered: some_actions(edit rng),
-    when_asked: some_actions(edit rng),
-    between: some_actions(edit rng),
+    when_offered: some_actions(edit rng, is_gentle),
+    when_asked: some_actions(edit rng, is_gentle),
+    between: some_actions(edit rng, is_gentle),
   }
 }
 
@@ -158,10 +166,10 @@ fn Tables.fill(edit self, edit allocator: Allocator<Tables>) {
 
 fn main() {
   numbers = Env.args().map(arg => arg.to_int() else panic("not a number"))
-  [seed, page_count] = numbers else panic("it takes two numbers")
+  [seed, page_count, least_order] = numbers else panic("it takes three numbers")
 
   var rng = random.new(seed), allocator = Allocator<Tables>.new(page_count)
-  habits = Habits.draw(edit rng, page_count)
+  habits = Habits.draw(edit rng, page_count, least_order)
   var tables = Tables { habits, rng }
   tables.fillers =
     allocator.add_cache(Kind { name: "filler", size: habits.filler_size, reclaim, evict })
