@@ -29,9 +29,11 @@ None.
     constructor call left in it, and nothing that an earlier user wrote.
 14. Asking to be reset changes no address, slab size or statistic, and takes none of the pool's
     pages. A kernel in which no kind asks pays for it in neither time nor memory.
-15. Over a whole run, choosing blocks takes time in proportion to the calls and callbacks, times at
-    most the logarithm of the pool's pages. A cost in proportion to the pool is paid only once for
-    each size of block. A kernel that marks nothing pays for this in neither time nor memory.
+15. No pattern of marks and callbacks makes each allocation or offer take time in proportion to the
+    pool or to a block. Over a whole run, finding what to offer takes time in proportion to the calls
+    and callbacks, times at most the logarithm of the pool's pages. A cost in proportion to the pool
+    is paid only once for each size of block. Making room may go through all the caches.
+16. A kernel that marks nothing pays for marks and offers in neither time nor memory.
 
 These hold whatever the sizes of a cache's slabs, with spare objects, and during eviction callbacks.
 

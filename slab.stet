@@ -10,9 +10,7 @@ import ./src/caches {
   Caches, Spot, bytes_follow_the_layout, live_count_is_bounded, object_is_apart,
   object_is_in_its_block, serial_of, slots_are_apart, spot_of,
 }
-import ./src/clearing {
-  Survey, has_block_to_clear, marks_are_live, note_change, pages_of, qualifies, still_qualifies,
-}
+import ./src/clearing { Survey, has_block_to_clear, marks_are_live, note_change, qualifies }
 import ./src/layout { Layout }
 import ./src/marks { Marks, counts_are_bounded }
 import ./src/page_lists { Page, PageLists }
@@ -488,9 +486,8 @@ fn Allocator.block_to_clear(edit self, cache: CacheId) -> Block? {
     not @has_offer(cache)
   }
 
-  @watches_frees = true
-  if @survey is none { @survey = Survey.new(@marks.page_count) }
-  edit survey = @survey else panic("there's a survey now")
+  @start_survey()
+  edit survey = @survey else panic("the survey has been started")
   survey.choose_block(@caches, @marks, @caches.fewest_pages(cache))
 }
 
@@ -503,30 +500,41 @@ fn Allocator.clear_block(edit self, block: Block, cache: CacheId, edit kernel: K
   claim if result { @caches.has_free_object(cache) } else { @caches.is_exhausted(cache) }
   claim result or @marks.offerable_count < old @marks.offerable_count
 
-  (start, end) = pages_of(block)
-  for page in start..end {
+  var next = @first_offer_in(block)
+  while next is some(spot) {
     invariant @owners.size >= old @owners.size and @caches.is_exhausted(cache)
+    decreases @marks.offerable_count
 
-    while @marks.first_offerable(page) is some(spot) {
-      invariant @has_offered_or_will(old @marks, page, end)
-      decreases @marks.offerable_count
+    serial_before = @caches.last_serial
+    offerable_before = @marks.offerable_count
+    @offer(spot, proof_only(cache), edit kernel)
+    if @find_room(cache, edit kernel) { return true }
 
-      serial_before = @caches.last_serial
-      offerable_before = @marks.offerable_count
-      @offer(spot, proof_only(cache), edit kernel)
-      if @find_room(cache, edit kernel) { return true }
+    // Most offers needn't wait for the survey to catch up. That's only asked at the end of a slab,
+    // or if the owner could have spoiled the block, by keeping the object, allocating one or ending
+    // another's mark.
+    may_be_spoiled = @caches.handle_at(spot) is not none
+      or @caches.last_serial != serial_before
+      or @marks.offerable_count != offerable_before - 1
 
-      // A block can be as large as the pool, so it's only gone through again if the owner did
-      // something that could spoil it: keep the object, allocate one, or end another's mark.
-      may_be_spoiled = @caches.handle_at(spot) is not none
-        or @caches.last_serial != serial_before
-        or @marks.offerable_count != offerable_before - 1
-
-      if may_be_spoiled and not still_qualifies(block, @caches, @marks) { return false }
-    }
+    next = if may_be_spoiled { none } else { @marks.first_offerable(spot.page) }
+    if next is none { next = @first_offer_in(block) }
   }
 
   false
+}
+
+fn Allocator.first_offer_in(edit self, block: Block) -> Spot? {
+  @start_survey()
+  edit survey = @survey else panic("the survey has been started")
+  survey.first_offer(@caches, @marks, block)
+}
+
+// It's kept even once no mark is left, since making another would mean going through the pool
+// again.
+inline fn Allocator.start_survey(edit self) {
+  @watches_frees = true
+  if @survey is none { @survey = Survey.new(@marks.page_count) }
 }
 
 // A callback may have moved or released any slab, so after each one the search starts afresh.
@@ -632,13 +640,6 @@ spec fn Allocator.keeps_other_marks(self, before: Allocator<Kernel>, handle: Han
   every spot: Spot {
     spot == spot_of(handle) or @marks.keeps_mark(before.marks, spot)
   }
-}
-
-// Whether there's less to offer than before, or else as much, with some of it in these pages.
-spec fn Allocator.has_offered_or_will(self, before: Marks, start: Int, end: Int) -> Bool {
-  @marks.offerable_count < before.offerable_count
-    or (@marks.offerable_count == before.offerable_count
-      and any page: Page { start <= page < end and @marks.offerable_at(page) > 0 })
 }
 
 // Whether the last round of callbacks freed no object that's older than the allocation, or else

@@ -62,6 +62,17 @@ pub fn Survey.choose_block(edit self, caches: Caches, marks: Marks, size: PageCo
   @rankings[at].cheapest(@costs)
 }
 
+// Returns the first of a block's objects, or none if the block doesn't qualify.
+pub fn Survey.first_offer(edit self, caches: Caches, marks: Marks, block: Block) -> Spot? {
+  claim (result is not none)
+    == (block.end() <= marks.page_count and qualifies(block, caches, marks))
+  claim if result is some(spot) { block.has_page(spot.page) and marks.can_offer(spot) }
+
+  @catch_up(caches, marks)
+  if not @costs.has(block) or @costs.of(block) == blocked { return none }
+  marks.first_offerable(try @costs.first_page(block))
+}
+
 fn Survey.catch_up(edit self, caches: Caches, marks: Marks) {
   if @cutoff != marks.cutoff {
     while @late.pop() is some(page) { @changed.add(page) }
@@ -74,21 +85,6 @@ fn Survey.catch_up(edit self, caches: Caches, marks: Marks) {
       for edit each in @rankings { each.note(page) }
     }
   }
-}
-
-// Whether a block has objects, and they can all be offered.
-pub fn still_qualifies(block: Block, caches: Caches, marks: Marks) -> Bool {
-  var has_object = false
-  for page in pages_of(block).0..pages_of(block).1 {
-    if not is_clearable(caches, marks, page) { return false }
-    if marks.offerable_at(page) > 0 { has_object = true }
-  }
-
-  has_object
-}
-
-pub fn pages_of(block: Block) -> (Page, Page) {
-  (block.index << block.order, (block.index + 1) << block.order)
 }
 
 // How many offers it would take to clear the slab that starts at a page.
