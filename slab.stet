@@ -455,7 +455,10 @@ inline fn Allocator.ask_round(edit self, cache: CacheId, edit kernel: Kernel) ->
 
 // Offers spare objects until the cache can supply an object. Returns false if there's nothing left
 // to offer before then.
-fn Allocator.offer_spares(edit self, cache: CacheId, edit kernel: Kernel) -> Bool {
+//
+// Unless this is part of `reclaim`, that's small enough to be compiled into `allocate`'s callers,
+// which slows their ordinary allocations.
+inline fn Allocator.offer_spares(edit self, cache: CacheId, edit kernel: Kernel) -> Bool {
   proved require @caches.has(cache) and @caches.is_exhausted(cache)
   claim @owners.size >= old @owners.size
   claim if result { @caches.has_free_object(cache) } else { @caches.is_exhausted(cache) }

@@ -17,7 +17,8 @@ test "each index that's added comes off once" (size: SmallSize, is_full: Bool, s
         expect not is_listed.has(true)
       }
     }
-
-    expect list.count == is_listed.count(listed => listed)
   }
+
+  while list.pop() is some(index) { expect replace(edit is_listed[index], false) }
+  expect not is_listed.has(true)
 }
