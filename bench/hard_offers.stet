@@ -58,6 +58,7 @@ fn check(is_right: Bool, what: Str) {
 }
 
 fn evict(edit tables: Tables, edit allocator: Allocator<Tables>, handle: Handle) {
+  // allow(may-not-terminate): a callback's own allocation calls no callback.
   tables.answer(edit allocator, handle) catch _ { panic("a call in a callback failed") }
 }
 
@@ -69,8 +70,6 @@ fn Tables.answer(edit self, edit allocator: Allocator<Tables>, handle: Handle) {
     :keep_and_mark => allocator.mark_spare(handle)
     :free_and_use_a_note => {
       allocator.free(handle)
-
-      // allow(may-not-terminate): a callback's own allocation calls no callback.
       note = allocator.allocate(@caches[Int(Resource.note)], edit self)
       allocator.free(note)
     }

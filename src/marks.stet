@@ -80,6 +80,7 @@ pub fn Marks.add_cache(edit self) {
   claim @cache_count() == (old self).cache_count() + 1
   claim every spot: Spot { @keeps_mark(old self, spot) }
   claim every page: Page { @offerable_at(page) == (old self).offerable_at(page) }
+  claim every page: Page { @count_at(page) == (old self).count_at(page) }
 
   head = Spot { page: u32(@slabs.size), slot: 0 }
   @slabs.push(SlabMarks.with_head(head, proof_only(@slabs.size - @page_count)))
@@ -105,6 +106,9 @@ pub fn Marks.add(edit self, cache: CacheId, spot: Spot) {
   require @has_cache(cache) and spot.page < @page_count and spot.slot < max_capacity
   claim every other: Spot { other == spot or @keeps_mark(old self, other) }
   claim every page: Page { @offerable_at(page) == (old self).offerable_at(page) }
+  claim every page: Page {
+    page == spot.page or @count_at(page) == (old self).count_at(page)
+  }
 
   // A new mark is the latest, and too late for an allocation that's under way.
   claim if (old self).has(spot) {
@@ -146,6 +150,10 @@ pub fn Marks.remove(edit self, spot: Spot) {
     @offerable_at(page) == (old self).offerable_at(page) - Int(was_offerable and page == spot.page)
   }
 
+  claim every page: Page {
+    page == spot.page or @count_at(page) == (old self).count_at(page)
+  }
+
   claim never panics
 
   if not @has(spot) { return }
@@ -163,6 +171,14 @@ pub fn Marks.remove(edit self, spot: Spot) {
 pub fn Marks.start_offers(edit self) {
   claim every spot: Spot {
     @keeps_mark(old self, spot) and @can_offer(spot) == @has(spot)
+  }
+
+  // Only a page with a late mark has more to offer than it had.
+  claim @cutoff >= old @cutoff and every page: Page {
+    not @has_late_mark(page)
+      and if @cutoff == old @cutoff or not (old self).has_late_mark(page) {
+        @offerable_at(page) == (old self).offerable_at(page)
+      }
   }
 
   prove every slab in @slabs { slab.count_up_to(@last_number) == slab.count }
