@@ -533,3 +533,14 @@ test "slabs of the smallest objects get the plain answers as they fill and empty
   story = compare(3, [1, 9], busy_steps(2, 8, 3000))
   expect story.has(:refused) and story.has(:allocated(3 * page_size - 8))
 }
+
+// Each size of block is ranked apart, and has to catch up with what changed while others were
+// wanted.
+test "blocks of many sizes, asked for in turn, get the plain answers" {
+  sizes = [1024] + List.filled_by(5, order => page_size << order)
+  story = compare(each(32, 53, 100), sizes, sparing_steps(each(3, 4), 4000))
+  expect story.has(:refused)
+  for kind in 0..sizes.size {
+    expect story.any(event => event is :offered(owner, _) and owner == kind)
+  }
+}
