@@ -64,13 +64,20 @@ fn some_actions(edit rng: random.Rng, is_gentle: Bool) -> List<Action> {
 
 fn Habits.draw(edit rng: random.Rng, page_count: Int, least_order: Int) -> Habits {
   is_gentle = rng.below(2) == 0
+  filler_size = pick(edit rng, [256, 1024, 1500, 4096, 4112])
+  orders = List.filled_by(rng.between(1, 4), _ => least_order + rng.below(4))
+
+  // With about this spacing, each block that's asked for has an object, but few have more.
+  smallest_block = page_size << (orders.min() else panic("it asks for something"))
+  per_block = smallest_block.ceil_div(filler_size)
+
   Habits {
-    filler_size: pick(edit rng, [256, 1024, 1500, 4096, 4112]),
-    live_spacing: pick(edit rng, [1, 1, 1 + (2 << least_order)]),
-    mark_spacing: pick(edit rng, [2, 50 << least_order, 16 * page_count]),
+    filler_size,
+    live_spacing: pick(edit rng, [1, 1, 3, per_block, per_block]),
+    mark_spacing: pick(edit rng, [2 << least_order, 50 << least_order, 16 * page_count]),
     marks_most: rng.below(4) > 0,
-    orders: List.filled_by(rng.between(1, 4), _ => least_order + rng.below(4)),
-    verdict: pick(edit rng, Verdict.all),
+    orders,
+    verdict: pick(edit rng, [Verdict.free, :free, :keep, :keep_and_mark, :keep_and_mark]),
     when_offered: some_actions(edit rng, is_gentle),
     when_asked: some_actions(edit rng, is_gentle),
     between: some_actions(edit rng, is_gentle),
@@ -152,7 +159,7 @@ fn Tables.fill(edit self, edit allocator: Allocator<Tables>) {
   var all = List<Handle>()
   while @allocate(edit allocator, @fillers) is some(handle) { all.push(handle) }
   for at, handle in all {
-    if (at + 1) % @habits.live_spacing == 0 {
+    if at % @habits.live_spacing == @habits.live_spacing * 3 / 4 {
       @objects.push(handle)
     } else {
       @free(edit allocator, handle)

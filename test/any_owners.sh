@@ -13,25 +13,32 @@ stet build bench/any_owners.stet -o tmp/any_owners
 order=13
 limit=$((100 * order))
 
-failed=0
-
-# The arguments are the seed, and the order of the smallest block that may be asked for.
+# The arguments are the order of the smallest block that may be asked for, and a range of seeds.
 check() {
-  calls=$(timeout 20 valgrind --tool=cachegrind --cache-sim=no --log-file=tmp/any_owners.log \
-    --cachegrind-out-file=tmp/any_owners.counts tmp/any_owners $1 $((1 << order)) $2) || {
-    echo "seed $1, from order $2: it didn't finish"
-    failed=1
-    return
-  }
+  failed=0
+  for seed in $(seq $2 $3); do
+    calls=$(timeout 20 valgrind --tool=cachegrind --cache-sim=no --log-file=tmp/any_owners.$1.log \
+      --cachegrind-out-file=tmp/any_owners.$1.counts tmp/any_owners $seed $((1 << order)) $1) || {
+      echo "seed $seed, from order $1: it didn't finish"
+      failed=1
+      continue
+    }
 
-  each=$(($(awk '$1 == "summary:" { print $2 }' tmp/any_owners.counts) / calls))
-  echo "seed $1, from order $2: $each instructions for each of $calls calls and callbacks"
-  test "$each" -gt 0
-  test "$each" -le $limit || failed=1
+    each=$(($(awk '$1 == "summary:" { print $2 }' tmp/any_owners.$1.counts) / calls))
+    echo "seed $seed, from order $1: $each instructions for each of $calls calls and callbacks"
+    test "$each" -gt 0 && test "$each" -le $limit || failed=1
+  done
+
+  return $failed
 }
 
-# These ask for blocks of 1 to 8 pages, and then for a sixteenth to a half of the pool.
-for seed in $(seq 40); do check $seed 0; done
-for seed in $(seq 41 80); do check $seed $((order - 4)); done
+# Some kernels ask for blocks of 1 to 8 pages, and the others for a sixteenth to a half of the pool.
+check 0 1 40 &
+small=$!
+check $((order - 4)) 41 100 &
+large=$!
 
+failed=0
+wait $small || failed=1
+wait $large || failed=1
 exit $failed
