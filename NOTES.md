@@ -1,7 +1,10 @@
 # Notes
 
 ## Open questions
-None.
+- May each size of block pay the logarithm in rule 15 separately? The cheapest block of one size
+  says nothing about the next size's, so each has its own ranking, and a change is replayed in it
+  when that size is next asked for. I took the number of sizes to be a constant, since there are at
+  most 32, and no more than there are caches.
 
 ## Rules that must always hold
 1. No two live objects overlap, and the allocator never changes a live object's bytes.
@@ -30,9 +33,9 @@ None.
 14. Asking to be reset changes no address, slab size or statistic, and takes none of the pool's
     pages. A kernel in which no kind asks pays for it in neither time nor memory.
 15. No pattern of marks and callbacks makes each allocation or offer take time in proportion to the
-    pool or to a block. Over a whole run, finding what to offer takes time in proportion to the calls
-    and callbacks, times at most the logarithm of the pool's pages. A cost in proportion to the pool
-    is paid only once for each size of block. Making room may go through all the caches.
+    pool or to a block. Over a whole run, finding what to offer takes time in proportion to the
+    calls and callbacks, times at most the logarithm of the pool's pages. A cost in proportion to
+    the pool is paid only once for each size of block. Making room may go through all the caches.
 16. A kernel that marks nothing pays for marks and offers in neither time nor memory.
 
 These hold whatever the sizes of a cache's slabs, with spare objects, and during eviction callbacks.
