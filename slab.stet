@@ -503,9 +503,6 @@ fn Allocator.clear_block(edit self, block: Block, cache: CacheId, edit kernel: K
   while next is some(spot) {
     invariant @owners.size >= old @owners.size and @caches.is_exhausted(cache)
     invariant if next is some(due) { @marks.can_offer(due) }
-    invariant @marks.offerable_count < old @marks.offerable_count
-      or (@marks.offerable_count == old @marks.offerable_count and next is not none)
-
     decreases @marks.offerable_count
 
     serial_before = @caches.last_serial

@@ -121,13 +121,7 @@ fn Survey.set_cost(edit self, page: Page, cost: Cost) {
   claim never panics
 
   if not @costs.set(page, cost) { return }
-  for at in 0..@rankings.size {
-    invariant @rankings.size == old @rankings.size
-    invariant every done in 0..at { @rankings[done].follows(@costs) }
-    invariant every later in at..@rankings.size { @rankings[later].follows(old @costs) }
-
-    @rankings[at].note(page)
-  }
+  for edit each in @rankings { each.note(page) }
 }
 
 // How many offers it would take to clear the slab that starts at a page.

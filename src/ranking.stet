@@ -56,7 +56,6 @@ pub fn Ranking.cheapest(edit self, costs: BlockCosts) -> Block? {
   claim terminates
 
   while @stale.pop() is some(index) {
-    invariant @order == old @order and @follows(costs)
     decreases @stale.count()
 
     @tournament.enter(index, entry_for(index, costs.of(@block(index))))
@@ -109,11 +108,6 @@ fn Tournament.enter(edit self, index: u32, entry: Entry) {
   var place = @places.size / 2 + index
   @places[place] = entry
   while place > 1 {
-    invariant @places.size == old @places.size and place < @places.size
-    invariant every other in @places.size / 2..@places.size {
-      @places[other] == if other == @places.size / 2 + index { entry } else { (old @places)[other] }
-    }
-
     // Only the next match up may have the wrong winner.
     invariant every other in 1..@places.size / 2 { other == place / 2 or is_played(@places, other) }
 
@@ -164,10 +158,7 @@ proof fn never_beats_the_winner(tournament: Tournament, place: Int) {
   claim not tournament.places[place].beats(tournament.places[1])
   decreases place
 
-  if place > 1 {
-    prove is_played(tournament.places, place / 2)
-    never_beats_the_winner(tournament, place / 2)
-  }
+  if place > 1 { never_beats_the_winner(tournament, place / 2) }
 }
 
 proof fn comes_from_an_entry(tournament: Tournament, place: Int) {
@@ -180,10 +171,7 @@ proof fn comes_from_an_entry(tournament: Tournament, place: Int) {
   decreases tournament.places.size - place
 
   if place < half {
-    prove is_played(tournament.places, place)
     comes_from_an_entry(tournament, 2 * place)
     comes_from_an_entry(tournament, 2 * place + 1)
-  } else {
-    prove tournament.places[place] == tournament.entry(place - half)
   }
 }

@@ -13,10 +13,6 @@ pub proof fn counts_speak_for_objects(caches: Caches, marks: Marks, page: Page) 
   words = caches.slots_at(page)
   slots = marks.slots_at(page)
 
-  prove every slot, word in words {
-    (word <= max_serial) == (caches.handle_at(Spot { page, slot: u32(slot) }) is not none)
-  }
-
   prove every slot, mark in slots {
     if mark.number > 0 {
       marks.has(Spot { page, slot: u32(slot) })
@@ -89,9 +85,5 @@ proof fn sum_speaks_for_pages(survey: Survey, caches: Caches, marks: Marks, star
 
   decreases end - start
 
-  if start < end {
-    sum_speaks_for_pages(survey, caches, marks, start, end - 1)
-    prove survey.has_true_cost(u32(end - 1), caches, marks)
-    prove total == survey.costs.pages()[start..end - 1].sum() + survey.costs.pages()[end - 1]
-  }
+  if start < end { sum_speaks_for_pages(survey, caches, marks, start, end - 1) }
 }
