@@ -57,17 +57,20 @@ pub inline fn note_change(edit survey: Survey?, spot: Spot) {
 // Of the blocks of this many pages that qualify, returns the first with the fewest objects.
 pub fn Survey.choose_block(edit self, caches: Caches, marks: Marks, size: PageCount) -> Block? {
   require size.is_power_of_two()
-  proved require @follows(caches, marks)
-  claim @follows(caches, marks)
-  claim (result is not none) == has_block_to_clear(caches, marks, size)
-  claim is_best(result, caches, marks, size)
+  claim if (old self).follows(caches, marks) {
+    @follows(caches, marks)
+      and (result is not none) == has_block_to_clear(caches, marks, size)
+      and is_best(result, caches, marks, size)
+  }
 
   @catch_up(caches, marks)
   order = size.trailing_zeros()
   at = @rankings.find_where(each => each.order == order) else @rankings.size
   if at == @rankings.size { @rankings.push(Ranking.new(@costs, order)) }
   prove 1 << order == size
-  prove every block: Block { @speaks_for(block, caches, marks) } by {
+  prove every block: Block {
+    if @is_up_to_date(caches, marks) { @speaks_for(block, caches, marks) }
+  } by {
     costs_speak_for_blocks(self, caches, marks, block)
   }
 
@@ -76,27 +79,30 @@ pub fn Survey.choose_block(edit self, caches: Caches, marks: Marks, size: PageCo
 
 // Returns the first of a block's objects, or none if the block doesn't qualify.
 pub fn Survey.first_offer(edit self, caches: Caches, marks: Marks, block: Block) -> Spot? {
-  proved require @follows(caches, marks)
-  claim @follows(caches, marks)
-  claim (result is not none)
-    == (block.end() <= marks.page_count and qualifies(block, caches, marks))
+  claim if (old self).follows(caches, marks) {
+    @follows(caches, marks)
+      and (result is not none)
+        == (block.end() <= marks.page_count and qualifies(block, caches, marks))
+  }
+
   claim if result is some(spot) { block.has_page(spot.page) and marks.can_offer(spot) }
 
   @catch_up(caches, marks)
-  proof costs_speak_for_blocks(self, caches, marks, block)
+  proof if @is_up_to_date(caches, marks) { costs_speak_for_blocks(self, caches, marks, block) }
   if not @costs.has(block) or @costs.of(block) == blocked { return none }
   marks.first_offerable(try @costs.first_page(block))
 }
 
 fn Survey.catch_up(edit self, caches: Caches, marks: Marks) {
-  proved require @follows(caches, marks)
-  claim @follows(caches, marks) and @is_up_to_date(caches, marks)
+  spec was_following = (old self).follows(caches, marks)
+
+  claim if was_following { @follows(caches, marks) and @is_up_to_date(caches, marks) }
   claim never panics
   claim terminates
 
   if @cutoff != marks.cutoff {
     while @late.pop() is some(page) {
-      invariant @follows(caches, marks) and @cutoff != marks.cutoff
+      invariant @cutoff != marks.cutoff and if was_following { @follows(caches, marks) }
       decreases @late.count()
 
       @changed.add(page)
@@ -106,7 +112,7 @@ fn Survey.catch_up(edit self, caches: Caches, marks: Marks) {
   }
 
   while @changed.pop() is some(page) {
-    invariant @follows(caches, marks) and @cutoff == marks.cutoff
+    invariant @cutoff == marks.cutoff and if was_following { @follows(caches, marks) }
     decreases @changed.count()
 
     if marks.has_late_mark(page) { @late.add(page) }

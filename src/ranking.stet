@@ -40,7 +40,7 @@ pub fn Ranking.note(edit self, page: Page) {
 }
 
 // Of the blocks that have something to offer and aren't blocked, returns the first of the cheapest.
-pub fn Ranking.cheapest(edit self, costs: BlockCosts) -> Block? {
+internal fn Ranking.cheapest(edit self, costs: BlockCosts) -> Block? {
   proved require @follows(costs)
   claim @order == old @order and @follows(costs)
   claim if result is some(chosen) { chosen.order == @order and is_candidate(chosen, costs) }
