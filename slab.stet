@@ -2,8 +2,12 @@
 //
 // An Allocator has a fixed pool of simulated pages, and a cache for each kind of object. A cache
 // carves pages into slabs of objects, which it constructs once and then hands out again and again.
+//
+// This file has the public calls. What happens when pages run short is in src/making_room.stet.
 
 pub module
+
+part src/making_room, src/offers, src/specs/slab, src/proofs/slab
 
 import ./src/block_costs { Block }
 import ./src/caches {
@@ -347,356 +351,4 @@ pub fn Allocator.slabs(self, cache: CacheId, list: Occupancy) -> List<Int> {
   claim never panics
 
   @caches.slabs_on(cache, list).map(Int)
-}
-
-// Gets a cache a free object, by whatever it takes. This is kept apart from `allocate`, which is
-// compiled into each of its callers.
-fn Allocator.make_room(edit self, cache: CacheId, edit kernel: Kernel) fails OutOfMemory {
-  proved require @caches.has(cache) and not @caches.has_free_object(cache)
-  claim @caches.has(cache)
-  claim if succeeds { @caches.has_free_object(cache) } else { @caches.is_exhausted(cache) }
-  claim if fails and not old @is_reclaiming { @has_asked_enough(old @caches) }
-  claim if fails and not old @is_reclaiming { not @has_offer(cache) }
-  claim if old @is_reclaiming { @is_reclaiming and identical(@marks, old @marks) }
-  claim if (old self).is_tidy() and Allocator.reclaim never called { @is_tidy() }
-
-  if @caches.may_grow(cache) and @grow(cache, edit kernel) { return }
-
-  // A callback that allocates doesn't set off the callbacks again, since that might never end.
-  if not @is_reclaiming {
-    @is_reclaiming = true
-    @watches_frees = true
-    has_room = @reclaim(cache, edit kernel)
-    @is_reclaiming = false
-    if has_room { return }
-  }
-
-  fail OutOfMemory { name: @owners[cache.index].kind.name }
-}
-
-// Makes a slab of the usual size, releasing no more empty slabs than that needs. If releasing them
-// all isn't enough, it makes a smaller one. Returns false if there's no room even for that.
-fn Allocator.grow(edit self, cache: CacheId, edit kernel: Kernel) -> Bool {
-  proved require @caches.has(cache) and not @caches.has_free_object(cache)
-  claim @caches.has(cache)
-  claim @caches.has_same_objects(old @caches)
-  claim if result { @caches.has_free_object(cache) } else { @caches.is_exhausted(cache) }
-  claim if (old self).is_tidy() { @is_tidy() }
-
-  while not @caches.has_usual_block(cache) {
-    decreases @caches.pages.page_count - @caches.pages.free_count
-
-    if not @release_a_slab(edit kernel) { break }
-  }
-
-  @make_slab(cache, edit kernel)
-}
-
-// Offers spare objects, and then calls the reclaim callbacks in rounds, until the cache can supply
-// an object.
-//
-// It gives up after a round that didn't help. A round helps if it frees an object that's older than
-// this allocation, or else leaves fewer objects in use. Freeing just any object isn't enough, since
-// a callback could free what it allocates forever.
-fn Allocator.reclaim(edit self, cache: CacheId, edit kernel: Kernel) -> Bool {
-  proved require @caches.has(cache) and @caches.is_exhausted(cache)
-  claim @caches.has(cache)
-  claim if result { @caches.has_free_object(cache) } else { @caches.is_exhausted(cache) }
-  claim result or (@has_asked_enough(old @caches) and not @has_offer(cache))
-
-  last_older_serial = @caches.last_serial
-
-  // At most this many of the older objects are still in use.
-  var older_count = @live_count()
-
-  @marks.start_offers()
-  proof counts_are_bounded(@marks)
-  if @marks.offerable_count > 0 and @offer_spares(cache, edit kernel) { return true }
-  loop {
-    invariant @caches.has(cache) and @caches.is_exhausted(cache) and older_count >= 0
-    invariant not @has_offer(cache)
-    invariant older_count + Allocator.ask_round.calls.size >= old @caches.live_count
-    decreases (older_count, @caches.live_count)
-
-    proof live_count_is_bounded(@caches)
-    live_before = @caches.live_count
-    @oldest_freed = u64.max_value()
-    if @ask_round(cache, edit kernel) { return true }
-
-    if @oldest_freed <= last_older_serial and older_count > 0 {
-      older_count -= 1
-    } else if @caches.live_count >= live_before {
-      return false
-    }
-  }
-}
-
-// Asks each owner once, unless the cache can supply an object before that. Its own goes first,
-// since one freed object is enough there, while another cache has to empty a whole slab.
-inline fn Allocator.ask_round(edit self, cache: CacheId, edit kernel: Kernel) -> Bool {
-  proved require @caches.has(cache) and @caches.is_exhausted(cache) and not @has_offer(cache)
-  claim @caches.has(cache)
-  claim if result { @caches.has_free_object(cache) } else { @caches.is_exhausted(cache) }
-  claim result or not @has_offer(cache)
-
-  owner_count = @owners.size
-  for turn in Int(cache.index)..Int(cache.index) + owner_count {
-    invariant @caches.has(cache) and @caches.is_exhausted(cache) and not @has_offer(cache)
-
-    index = if turn < owner_count { turn } else { turn - owner_count }
-    @ask_owner(index, proof_only(cache), edit kernel)
-    if @find_room(cache, edit kernel) { return true }
-    proof counts_are_bounded(@marks)
-    if @marks.offerable_count > 0 and @offer_spares(cache, edit kernel) { return true }
-  }
-
-  false
-}
-
-// Offers spare objects until the cache can supply an object. Returns false if there's nothing left
-// to offer before then.
-//
-// Unless this is part of `reclaim`, that's small enough to be compiled into `allocate`'s callers,
-// which slows their ordinary allocations.
-inline fn Allocator.offer_spares(edit self, cache: CacheId, edit kernel: Kernel) -> Bool {
-  proved require @caches.has(cache) and @caches.is_exhausted(cache)
-  claim @owners.size >= old @owners.size
-  claim if result { @caches.has_free_object(cache) } else { @caches.is_exhausted(cache) }
-  claim result or not @has_offer(cache)
-
-  while @marks.offerable_count > 0 {
-    decreases @marks.offerable_count
-
-    if @marks.oldest(cache) is some(spot) {
-      @offer(spot, proof_only(cache), edit kernel)
-      if @find_room(cache, edit kernel) { return true }
-    } else {
-      block = @block_to_clear(cache) else return false
-      if @clear_block(block, cache, edit kernel) { return true }
-    }
-  }
-
-  proof counts_are_bounded(@marks)
-  false
-}
-
-fn Allocator.block_to_clear(edit self, cache: CacheId) -> Block? {
-  proved require @caches.has(cache) and not @marks.has_offer_in(cache)
-  claim identical(self, Allocator { ..old self, survey: @survey, watches_frees: true })
-  claim if result is some(chosen) { @can_clear(chosen) } else { not @has_offer(cache) }
-
-  @start_survey()
-  edit survey = @survey else panic("the survey has been started")
-  survey.choose_block(@caches, @marks, @caches.fewest_pages(cache))
-}
-
-// Offers a block's objects in order of address, until the cache can supply an object. Returns false
-// if the block stops qualifying before then.
-fn Allocator.clear_block(edit self, block: Block, cache: CacheId, edit kernel: Kernel) -> Bool {
-  proved require @caches.has(cache) and @caches.is_exhausted(cache)
-  proved require @can_clear(block)
-  claim @owners.size >= old @owners.size
-  claim if result { @caches.has_free_object(cache) } else { @caches.is_exhausted(cache) }
-  claim result or @marks.offerable_count < old @marks.offerable_count
-
-  var next = @first_offer_in(block)
-  while next is some(spot) {
-    invariant @owners.size >= old @owners.size and @caches.is_exhausted(cache)
-    invariant if next is some(due) { @marks.can_offer(due) }
-    decreases @marks.offerable_count
-
-    serial_before = @caches.last_serial
-    offerable_before = @marks.offerable_count
-    @offer(spot, proof_only(cache), edit kernel)
-    if @find_room(cache, edit kernel) { return true }
-
-    // Most offers needn't wait for the survey to catch up. That's only asked at the end of a slab,
-    // or if the owner could have spoiled the block, by keeping the object, allocating one or ending
-    // another's mark.
-    may_be_spoiled = @caches.handle_at(spot) is not none
-      or @caches.last_serial != serial_before
-      or @marks.offerable_count != offerable_before - 1
-
-    next = if may_be_spoiled { none } else { @marks.first_offerable(spot.page) }
-    if next is none { next = @first_offer_in(block) }
-  }
-
-  false
-}
-
-fn Allocator.first_offer_in(edit self, block: Block) -> Spot? {
-  claim identical(self, Allocator { ..old self, survey: @survey, watches_frees: true })
-  claim (result is not none) == @can_clear(block)
-  claim if result is some(spot) { block.has_page(spot.page) and @marks.can_offer(spot) }
-
-  @start_survey()
-  edit survey = @survey else panic("the survey has been started")
-  survey.first_offer(@caches, @marks, block)
-}
-
-// It's kept even once no mark is left, since making another would mean going through the pool
-// again.
-inline fn Allocator.start_survey(edit self) {
-  @watches_frees = true
-  if @survey is none { @survey = Survey.new(@marks.page_count) }
-}
-
-// A callback may have moved or released any slab, so after each one the search starts afresh.
-inline fn Allocator.find_room(edit self, cache: CacheId, edit kernel: Kernel) -> Bool {
-  @caches.has_room(cache) or (@caches.may_grow(cache) and @grow(cache, edit kernel))
-}
-
-fn Allocator.offer(edit self, spot: Spot, needy_cache: ProofOnly<CacheId>, edit kernel: Kernel) {
-  // Only an object that was marked in time is offered, and only if there's no other way.
-  proved require @marks.can_offer(spot) and @caches.is_exhausted(needy_cache)
-  claim @owners.size >= old @owners.size and @marks.offerable_count < old @marks.offerable_count
-
-  handle = @caches.handle_at(spot) else panic("a spare object is live")
-  @marks.remove(spot)
-  note_change(edit @survey, spot)
-  @call_evict(handle, edit kernel)
-}
-
-fn Allocator.call_evict(edit self, handle: Handle, edit kernel: Kernel) {
-  proved require @is_live(handle) and not @is_spare(handle)
-  claim @owners.size >= old @owners.size and @marks.offerable_count <= old @marks.offerable_count
-
-  owner = @caches.cache_of(handle) else panic("a live object has a cache")
-  owner_count = @owners.size
-  offerable_count = @marks.offerable_count
-  evict = @owners[owner.index].kind.evict
-  evict(edit kernel, edit self, handle)
-  @check_not_replaced(owner_count)
-
-  // Only another allocator could have more to offer than before, and then offers might never end.
-  if @marks.offerable_count > offerable_count { allocator_was_replaced() }
-}
-
-inline fn Allocator.ask_owner(
-  edit self,
-  index: Int,
-  needy_cache: ProofOnly<CacheId>,
-  edit kernel: Kernel,
-) {
-  proved require 0 <= index < @owners.size
-
-  // No owner is asked while there's any other way to get the object.
-  proved require @caches.is_exhausted(needy_cache) and not @has_offer(needy_cache)
-  claim @owners.size >= old @owners.size
-
-  owner_count = @owners.size
-  reclaim = @owners[index].kind.reclaim
-  reclaim(edit kernel, edit self)
-  @check_not_replaced(owner_count)
-}
-
-// Any other allocator would hand out the same handles again, and might not have the needy cache.
-inline fn Allocator.check_not_replaced(self, owner_count: Int) {
-  if not @is_reclaiming or @owners.size < owner_count { allocator_was_replaced() }
-}
-
-fn allocator_was_replaced() -> never { panic("a callback replaced the allocator") }
-
-fn Allocator.make_slab(edit self, cache: CacheId, edit kernel: Kernel) -> Bool {
-  proved require @caches.has(cache) and not @caches.has_free_object(cache)
-
-  // A smaller slab is only made once no empty slab is left.
-  proved require @caches.has_usual_block(cache) or not @caches.has_empty_slab()
-  claim if result { @caches.has_free_object(cache) } else { @caches.is_exhausted(cache) }
-  claim @caches.has_same_objects(old @caches)
-  claim if (old self).is_tidy() { @is_tidy() }
-
-  kind = @owners[cache.index].kind
-  @caches.make_slab(cache, (edit object) => kind.construct(edit kernel, edit object))
-}
-
-// Releases an empty slab of the first cache that has one. Returns false if none has.
-fn Allocator.release_a_slab(edit self, edit kernel: Kernel) -> Bool {
-  claim @caches.pages.page_count == old @caches.pages.page_count
-  claim if result { @caches.pages.free_count > old @caches.pages.free_count }
-  claim result or (identical(@caches.pages, old @caches.pages) and not @caches.has_empty_slab())
-  claim every cache: CacheId {
-    not @caches.has_free_object(cache) or (old self).caches.has_free_object(cache)
-  }
-
-  claim @caches.has_same_objects(old @caches)
-  claim if (old self).is_tidy() { @is_tidy() }
-
-  cache = @caches.find_empty_slab() else return false
-  kind = @owners[cache.index].kind
-  @caches.release_slab(cache, (edit object) => kind.destroy(edit kernel, edit object))
-}
-
-// Whether an id is one that this allocator has given out.
-pub spec fn Allocator.has_cache(self, cache: CacheId) -> Bool { @caches.has(cache) }
-
-// Whether each free object of a kind that asks to be reset is as its constructor left it.
-pub spec fn Allocator.is_tidy(self) -> Bool { @caches.is_tidy() }
-
-// Whether the cache has an object of its own to offer, or a block could be cleared for one.
-spec fn Allocator.has_offer(self, cache: CacheId) -> Bool {
-  @marks.has_offer_in(cache)
-    or (@caches.has(cache) and has_block_to_clear(@caches, @marks, @caches.fewest_pages(cache)))
-}
-
-spec fn Allocator.can_clear(self, block: Block) -> Bool {
-  block.end() <= @marks.page_count and qualifies(block, @caches, @marks)
-}
-
-// Whether every object but this one has the mark that it had, or still has none.
-spec fn Allocator.keeps_other_marks(self, before: Allocator<Kernel>, handle: Handle) -> Bool {
-  every spot: Spot {
-    spot == spot_of(handle) or @marks.keeps_mark(before.marks, spot)
-  }
-}
-
-// Whether the last round of callbacks freed no object that's older than the allocation, or else
-// there have been more rounds than there were such objects.
-spec fn Allocator.has_asked_enough(self, before: Caches) -> Bool {
-  Allocator.ask_round called
-    and (@oldest_freed > before.last_serial or Allocator.ask_round.calls.size > before.live_count)
-}
-
-// No two live objects overlap, and each is aligned and inside the pool.
-pub proof fn live_objects_never_overlap<Kernel>(
-  allocator: Allocator<Kernel>,
-  a: Handle,
-  b: Handle,
-) {
-  require a != b and allocator.is_live(a) and allocator.is_live(b)
-  claim allocator.address(a) is some(a_start)
-    and allocator.bytes(a) is some(a_bytes)
-    and allocator.address(b) is some(b_start)
-    and allocator.bytes(b) is some(b_bytes)
-    and (a_start + a_bytes.size <= b_start or b_start + b_bytes.size <= a_start)
-    and a_start % 8 == 0
-    and a_start + a_bytes.size <= allocator.caches.pages.page_count * page_size
-
-  // Each object is where its cache's layout puts it, and those places are apart.
-  bytes_follow_the_layout(allocator.caches, a)
-  bytes_follow_the_layout(allocator.caches, b)
-  slots_are_apart(allocator.caches, a, b)
-}
-
-// No live object overlaps a free one, so a user can't spoil an object that has been reset.
-pub proof fn free_objects_are_out_of_reach<Kernel>(allocator: Allocator<Kernel>, handle: Handle) {
-  require allocator.is_live(handle)
-  claim allocator.caches.lies_in_its_block(handle) and allocator.caches.is_apart(handle)
-
-  object_is_in_its_block(allocator.caches, handle)
-  object_is_apart(allocator.caches, handle)
-}
-
-// A live object's bytes are inside the pool, and start at its address.
-pub proof fn bytes_are_at_the_address<Kernel>(allocator: Allocator<Kernel>, handle: Handle) {
-  claim allocator.caches.lies_in_its_block(handle)
-  claim if allocator.is_live(handle) {
-    allocator.address(handle) is some(start)
-      and allocator.bytes(handle) is some(bytes)
-      and allocator.caches.has_bytes_at(start, bytes)
-  } else {
-    allocator.address(handle) is none and allocator.bytes(handle) is none
-  }
-
-  object_is_in_its_block(allocator.caches, handle)
 }
