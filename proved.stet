@@ -13,7 +13,7 @@ pub fn write_byte(
 ) {
   claim if allocator.bytes(handle) is some(bytes) { bytes.get(at) == byte }
   claim if other != handle { allocator.bytes(other) == (old allocator).bytes(other) }
-  claim if (old allocator).is_tidy() { allocator.is_tidy() }
+  claim if (old allocator).free_objects_are_reset() { allocator.free_objects_are_reset() }
 
   proof if other != handle and allocator.is_live(handle) and allocator.is_live(other) {
     live_objects_never_overlap(allocator, handle, other)

@@ -14,7 +14,7 @@ import ./marks { Marks }
 import ./page_lists { Page }
 import ./page_pool { Order, PageCount }
 import ./ranking { Ranking, is_candidate }
-import ./slab_marks { Mark }
+import ./mark_row { Mark }
 import ./slabs { max_serial }
 import ./worklist { Worklist }
 

@@ -7,7 +7,7 @@ import ./caches { CacheId, Spot, count_one }
 import ./layout { max_capacity }
 import ./page_lists { Page }
 import ./page_pool { PageCount }
-import ./slab_marks { Mark, MarkCount, SlabMarks, no_ring }
+import ./mark_row { Mark, MarkCount, MarkRow, no_ring }
 
 pub type Marks {
   pub readonly count: Int,
@@ -16,22 +16,23 @@ pub type Marks {
   pub readonly offerable_count: Int,
   pub readonly page_count: PageCount,
 
-  // For each page, the marks in the slab that starts there. After those comes each cache's head.
-  slabs: List<SlabMarks>,
+  // Each page has a row, for the marks in the slab that starts there. After those, each cache has
+  // one with just its ring's head, so that a Spot can name a head as well as an object.
+  rows: List<MarkRow>,
   last_number: Int,
 
   // A mark with a higher number was made since the allocation began, so its object isn't offered.
   pub readonly cutoff: Int,
 }
-  claim @page_count <= @slabs.size <= 1 << 32 and 0 <= @cutoff <= @last_number
+  claim @page_count <= @rows.size <= 1 << 32 and 0 <= @cutoff <= @last_number
 
   // The counts agree with the marks.
-  claim every slab in @slabs { slab.cutoff <= @cutoff and slab.knows(@cutoff) }
-  claim every slab in @slabs {
-    every mark in slab.slots { 0 <= mark.number <= @last_number }
+  claim every row in @rows { row.cutoff <= @cutoff and row.knows(@cutoff) }
+  claim every row in @rows {
+    every mark in row.slots { 0 <= mark.number <= @last_number }
   }
-  claim @count == @slabs.sum(slab => slab.count)
-  claim @offerable_count == @slabs.sum(slab => slab.count_up_to(@cutoff))
+  claim @count == @rows.sum(row => row.count)
+  claim @offerable_count == @rows.sum(row => row.count_up_to(@cutoff))
 
   // The rings have just their heads and the marked objects.
   claim every spot: Spot {
@@ -71,8 +72,8 @@ pub fn Marks.new(page_count: PageCount) -> Marks {
   claim result.page_count == page_count and result.cache_count() == 0 and result.count == 0
   claim every spot: Spot { not result.has(spot) }
 
-  slabs = List.filled(page_count, SlabMarks.new())
-  Marks { count: 0, offerable_count: 0, page_count, slabs, last_number: 0, cutoff: 0 }
+  rows = List.filled(page_count, MarkRow.new())
+  Marks { count: 0, offerable_count: 0, page_count, rows, last_number: 0, cutoff: 0 }
 }
 
 // Adds an empty ring for the next cache.
@@ -82,8 +83,8 @@ pub fn Marks.add_cache(edit self) {
   claim every page: Page { @offerable_at(page) == (old self).offerable_at(page) }
   claim every page: Page { @count_at(page) == (old self).count_at(page) }
 
-  head = Spot { page: u32(@slabs.size), slot: 0 }
-  @slabs.push(SlabMarks.with_head(head, proof_only(@slabs.size - @page_count)))
+  head = Spot { page: u32(@rows.size), slot: 0 }
+  @rows.push(MarkRow.with_head(head, proof_only(@rows.size - @page_count)))
 }
 
 pub fn Marks.has(self, spot: Spot) -> Bool { @number(spot) > 0 }
@@ -91,11 +92,11 @@ pub fn Marks.has(self, spot: Spot) -> Bool { @number(spot) > 0 }
 pub fn Marks.can_offer(self, spot: Spot) -> Bool { 0 < @number(spot) <= @cutoff }
 
 // How many objects are marked in the slab that starts at a page.
-pub fn Marks.count_at(self, page: Page) -> MarkCount { @slabs.get(page)?.count else 0 }
+pub fn Marks.count_at(self, page: Page) -> MarkCount { @rows.get(page)?.count else 0 }
 
 // How many of those can be offered.
 pub fn Marks.offerable_at(self, page: Page) -> MarkCount {
-  @slabs.get(page)?.count_up_to(@cutoff) else 0
+  @rows.get(page)?.count_up_to(@cutoff) else 0
 }
 
 // Whether any of them was marked too late for that.
@@ -123,7 +124,7 @@ pub fn Marks.add(edit self, cache: CacheId, spot: Spot) {
   if @has(spot) { return }
   proof counts_are_bounded(self)
   head = @head_of(cache)
-  newest = @slabs[head.page].slots[head.slot].previous
+  newest = @rows[head.page].slots[head.slot].previous
 
   count_one(edit @last_number)
   mark = Mark {
@@ -133,9 +134,9 @@ pub fn Marks.add(edit self, cache: CacheId, spot: Spot) {
     ring: proof_only(Int(cache.index)),
   }
 
-  @slabs[spot.page].add(spot.slot, mark, @cutoff)
-  @slabs[newest.page].set_next(newest.slot, spot)
-  @slabs[head.page].set_previous(head.slot, spot)
+  @rows[spot.page].add(spot.slot, mark, @cutoff)
+  @rows[newest.page].set_next(newest.slot, spot)
+  @rows[head.page].set_previous(head.slot, spot)
   @count += 1
 }
 
@@ -158,12 +159,12 @@ pub fn Marks.remove(edit self, spot: Spot) {
 
   if not @has(spot) { return }
   proof counts_are_bounded(self)
-  mark = @slabs[spot.page].slots[spot.slot]
+  mark = @rows[spot.page].slots[spot.slot]
 
   if mark.number <= @cutoff { @offerable_count -= 1 }
-  @slabs[mark.previous.page].set_next(mark.previous.slot, mark.next)
-  @slabs[mark.next.page].set_previous(mark.next.slot, mark.previous)
-  @slabs[spot.page].remove(spot.slot)
+  @rows[mark.previous.page].set_next(mark.previous.slot, mark.next)
+  @rows[mark.next.page].set_previous(mark.next.slot, mark.previous)
+  @rows[spot.page].remove(spot.slot)
   @count -= 1
 }
 
@@ -181,7 +182,7 @@ pub fn Marks.start_offers(edit self) {
       }
   }
 
-  prove every slab in @slabs { slab.count_up_to(@last_number) == slab.count }
+  prove every row in @rows { row.count_up_to(@last_number) == row.count }
 
   @cutoff = @last_number
   @offerable_count = @count
@@ -197,7 +198,7 @@ pub fn Marks.oldest(self, cache: CacheId) -> Spot? {
   }
 
   head = @head_of(cache)
-  oldest = @slabs[head.page].slots[head.slot].next
+  oldest = @rows[head.page].slots[head.slot].next
   if @can_offer(oldest) { oldest } else { none }
 }
 
@@ -210,14 +211,14 @@ pub fn Marks.first_offerable(self, page: Page) -> Spot? {
     }
   }
 
-  slab = try @slabs.get(page)
-  slot = try slab.slots.find_where(mark => 0 < mark.number <= @cutoff)
+  row = try @rows.get(page)
+  slot = try row.slots.find_where(mark => 0 < mark.number <= @cutoff)
   Spot { page, slot: u32(slot) }
 }
 
-pub fn Marks.has_cache(self, cache: CacheId) -> Bool { @page_count + cache.index < @slabs.size }
+pub fn Marks.has_cache(self, cache: CacheId) -> Bool { @page_count + cache.index < @rows.size }
 
-pub fn Marks.number(self, spot: Spot) -> Int { @slabs.get(spot.page)?.number(spot.slot) else 0 }
+pub fn Marks.number(self, spot: Spot) -> Int { @rows.get(spot.page)?.number(spot.slot) else 0 }
 
 fn Marks.head_of(self, cache: CacheId) -> Spot {
   Spot { page: u32(@page_count + cache.index), slot: 0 }
@@ -225,11 +226,11 @@ fn Marks.head_of(self, cache: CacheId) -> Spot {
 
 // The claims above are written in terms of these definitions, which are never compiled.
 
-pub spec fn Marks.cache_count(self) -> Int { @slabs.size - @page_count }
+pub spec fn Marks.cache_count(self) -> Int { @rows.size - @page_count }
 
 // The index of the cache whose ring a spot is in, or `no_ring`.
 pub spec fn Marks.ring_of(self, spot: Spot) -> Int {
-  if @reaches(spot) { @slabs[spot.page].slots[spot.slot].ring } else { no_ring }
+  if @reaches(spot) { @rows[spot.page].slots[spot.slot].ring } else { no_ring }
 }
 
 // Whether an object has the mark that it had, or still has none.
@@ -256,23 +257,23 @@ pub spec fn Marks.is_oldest(self, cache: CacheId, spot: Spot) -> Bool {
 pub spec fn Marks.slots_at(self, page: Page) -> [Mark] {
   claim @offerable_at(page) == result.count(mark => 0 < mark.number <= @cutoff)
 
-  if page < @slabs.size { @slabs[page].slots } else { [] }
+  if page < @rows.size { @rows[page].slots } else { [] }
 }
 
 spec fn Marks.is_head(self, spot: Spot) -> Bool {
-  @page_count <= spot.page < @slabs.size and spot.slot == 0
+  @page_count <= spot.page < @rows.size and spot.slot == 0
 }
 
 spec fn Marks.next(self, spot: Spot) -> Spot {
-  if @reaches(spot) { @slabs[spot.page].slots[spot.slot].next } else { spot }
+  if @reaches(spot) { @rows[spot.page].slots[spot.slot].next } else { spot }
 }
 
 spec fn Marks.previous(self, spot: Spot) -> Spot {
-  if @reaches(spot) { @slabs[spot.page].slots[spot.slot].previous } else { spot }
+  if @reaches(spot) { @rows[spot.page].slots[spot.slot].previous } else { spot }
 }
 
 spec fn Marks.reaches(self, spot: Spot) -> Bool {
-  spot.page < @slabs.size and spot.slot < @slabs[spot.page].slots.size
+  spot.page < @rows.size and spot.slot < @rows[spot.page].slots.size
 }
 
 pub proof fn counts_are_bounded(marks: Marks) {

@@ -147,7 +147,7 @@ type Plain {
   page_count: Int,
   caches: List<PlainCache> = [],
   free_blocks: List<List<Int>> = List.filled(32, List<Int>()),
-  is_reclaiming: Bool = false,
+  is_running_callbacks: Bool = false,
   live: List<PlainObject> = [],
   marks_made: Int = 0,
   pending: List<Action> = [],
@@ -322,7 +322,7 @@ fn Plain.evict_object(edit self, kind: Int) -> PlainObject? {
   }
 }
 
-fn Plain.reclaim_object(edit self, kind: Int) -> PlainObject? {
+fn Plain.run_callbacks(edit self, kind: Int) -> PlainObject? {
   for edit object in @live {
     object.is_older = true
     object.can_offer = object.marked_at is not none
@@ -349,10 +349,10 @@ fn Plain.perform(edit self, action: Action) {
     :allocate(pick) => {
       kind = Int(pick) % @caches.size
       var found = @find_object(kind)
-      if found is none and not @is_reclaiming {
-        @is_reclaiming = true
-        found = @reclaim_object(kind)
-        @is_reclaiming = false
+      if found is none and not @is_running_callbacks {
+        @is_running_callbacks = true
+        found = @run_callbacks(kind)
+        @is_running_callbacks = false
       }
 
       object = found else return @story.push(:refused)

@@ -118,7 +118,9 @@ proof fn others_are_kept(before: Caches, after: Caches, page: Page, page_count: 
     if before.has_slot(handle) and after.has_slot(handle) { after.keeps_original(before, handle) }
   }
 
-  claim if before.is_tidy() and after.is_new_or_gone(page) { after.is_tidy() }
+  claim if before.free_objects_are_reset() and after.is_new_or_gone(page) {
+    after.free_objects_are_reset()
+  }
 
   prove every handle: Handle {
     if before.has_slot(handle) and after.has_slot(handle) {

@@ -6,7 +6,7 @@ part of slab
 pub spec fn Allocator.has_cache(self, cache: CacheId) -> Bool { @caches.has(cache) }
 
 // Whether each free object of a kind that asks to be reset is as its constructor left it.
-pub spec fn Allocator.is_tidy(self) -> Bool { @caches.is_tidy() }
+pub spec fn Allocator.free_objects_are_reset(self) -> Bool { @caches.free_objects_are_reset() }
 
 // Whether every object but this one has the mark that it had, or still has none.
 spec fn Allocator.keeps_other_marks(self, before: Allocator<Kernel>, handle: Handle) -> Bool {

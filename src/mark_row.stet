@@ -1,4 +1,4 @@
-// Which of one slab's objects are marked as spare.
+// A row of marks. It says which of one slab's objects are spare, or else holds the head of a ring.
 
 import ./caches { Spot }
 import ./layout { max_capacity }
@@ -19,7 +19,7 @@ pub data Mark {
 pub const no_ring = -1
 
 // The list only reaches as far as a slot has been marked, so it costs nothing until one is.
-pub type SlabMarks {
+pub type MarkRow {
   pub readonly slots: List<Mark>,
   pub readonly count: MarkCount = 0,
 
@@ -32,17 +32,17 @@ pub type SlabMarks {
   claim @count == @slots.count(mark => mark.number > 0)
   claim @early_count == @slots.count(mark => 0 < mark.number <= @cutoff)
 
-pub fn SlabMarks.new() -> SlabMarks { SlabMarks { slots: [] } }
+pub fn MarkRow.new() -> MarkRow { MarkRow { slots: [] } }
 
 // Has just the head of an empty ring, which stands for no object.
-pub fn SlabMarks.with_head(head: Spot, ring: ProofOnly<Int>) -> SlabMarks {
-  SlabMarks { slots: [Mark { number: 0, previous: head, next: head, ring }] }
+pub fn MarkRow.with_head(head: Spot, ring: ProofOnly<Int>) -> MarkRow {
+  MarkRow { slots: [Mark { number: 0, previous: head, next: head, ring }] }
 }
 
-pub fn SlabMarks.number(self, slot: Int) -> Int { @slots.get(slot)?.number else 0 }
+pub fn MarkRow.number(self, slot: Int) -> Int { @slots.get(slot)?.number else 0 }
 
 // How many of the marks are no later than the cutoff that's in force.
-pub fn SlabMarks.count_up_to(self, cutoff: Int) -> MarkCount {
+pub fn MarkRow.count_up_to(self, cutoff: Int) -> MarkCount {
   claim if @knows(cutoff) { result == @slots.count(mark => 0 < mark.number <= cutoff) }
 
   proof if cutoff != @cutoff and @knows(cutoff) {
@@ -53,7 +53,7 @@ pub fn SlabMarks.count_up_to(self, cutoff: Int) -> MarkCount {
 }
 
 // Adds a mark that's later than the cutoff that's in force.
-internal fn SlabMarks.add(edit self, slot: u32, mark: Mark, cutoff: Int) {
+internal fn MarkRow.add(edit self, slot: u32, mark: Mark, cutoff: Int) {
   proved require slot < max_capacity and @number(slot) == 0
   proved require @knows(cutoff) and mark.number > cutoff >= 0
   claim @count == old @count + 1 and @cutoff == cutoff
@@ -75,7 +75,7 @@ internal fn SlabMarks.add(edit self, slot: u32, mark: Mark, cutoff: Int) {
   @count += 1
 }
 
-internal fn SlabMarks.remove(edit self, slot: u32) {
+internal fn MarkRow.remove(edit self, slot: u32) {
   proved require @number(slot) > 0
 
   if @slots[slot].number <= @cutoff { @early_count -= 1 }
@@ -83,9 +83,9 @@ internal fn SlabMarks.remove(edit self, slot: u32) {
   @count -= 1
 }
 
-internal fn SlabMarks.set_next(edit self, slot: u32, next: Spot) { @slots[slot].next = next }
+internal fn MarkRow.set_next(edit self, slot: u32, next: Spot) { @slots[slot].next = next }
 
-internal fn SlabMarks.set_previous(edit self, slot: u32, previous: Spot) {
+internal fn MarkRow.set_previous(edit self, slot: u32, previous: Spot) {
   @slots[slot].previous = previous
 }
 
@@ -96,6 +96,6 @@ fn no_mark() -> Mark {
 }
 
 // Whether one of the two counts is right for this cutoff.
-pub spec fn SlabMarks.knows(self, cutoff: Int) -> Bool {
+pub spec fn MarkRow.knows(self, cutoff: Int) -> Bool {
   @cutoff == cutoff or every mark in @slots { mark.number <= cutoff }
 }
