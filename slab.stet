@@ -14,12 +14,13 @@ import ./src/caches {
   Caches, Spot, bytes_follow_the_layout, live_count_is_bounded, object_is_apart,
   object_is_in_its_block, serial_of, slots_are_apart, spot_of,
 }
-import ./src/clearing { Survey, has_block_to_clear, marks_are_live, note_change, qualifies }
+import ./src/clearing { has_block_to_clear, qualifies }
 import ./src/layout { Layout }
-import ./src/marks { Marks, counts_are_bounded }
+import ./src/marks { counts_are_bounded }
 import ./src/page_lists { Page, PageLists }
 import ./src/page_pool
 import ./src/slab_lists
+import ./src/spares { Spares }
 
 pub const page_size = layout.page_size
 pub const handle_size = caches.handle_size
@@ -67,10 +68,7 @@ fn keep<Kernel>(edit _kernel: Kernel, edit _allocator: Allocator<Kernel>, _handl
 // It's unique because a copy would have a second owner for each object, and destroy it again.
 pub unique type Allocator<Kernel> {
   caches: Caches,
-  marks: Marks,
-
-  // It's made when a block is first looked for, so a kernel that marks nothing never has one.
-  survey: Survey? = none,
+  spares: Spares,
 
   // Each cache with its kind, by the cache's index.
   owners: List<Owner<Kernel>>,
@@ -91,11 +89,9 @@ pub unique type Allocator<Kernel> {
     owner.cache.index == index and owner.kind.size == @caches.object_size(owner.cache)
   }
   claim every owner in @owners { owner.kind.auto_reset == @caches.resets(owner.cache) }
-  claim @marks.page_count == @caches.pages.page_count and @marks.cache_count() == @caches.count()
-  claim marks_are_live(@caches, @marks)
+  claim @spares.follows(@caches)
   claim @watches_frees
-    or (not @is_running_callbacks and @marks.count == 0 and not @caches.resets_any())
-  claim if @survey is some(survey) { @watches_frees and survey.follows(@caches, @marks) }
+    or (not @is_running_callbacks and @spares.is_idle() and not @caches.resets_any())
 
   // Each free object of a kind that asks is as its constructor left it, whoever makes the call.
   claim every pub method except [bytes, allocate] {
@@ -105,7 +101,7 @@ pub unique type Allocator<Kernel> {
   // Nothing that a callback can call adds to what the allocation under way can offer.
   claim every pub method except [bytes] {
     if old @is_running_callbacks {
-      @is_running_callbacks and @marks.offers_no_more_than(old @marks)
+      @is_running_callbacks and @spares.marks.offers_no_more_than(old @spares.marks)
     }
   }
 
@@ -131,7 +127,7 @@ pub fn Allocator.new(page_count: PageCount) -> Allocator<Kernel> {
 
   Allocator {
     caches: Caches.new(page_count),
-    marks: Marks.new(page_count),
+    spares: Spares.new(page_count),
     owners: [],
     is_running_callbacks: false,
   }
@@ -152,7 +148,7 @@ pub fn Allocator.add_cache(edit self, take kind: Kind<Kernel>) -> CacheId fails 
   }
 
   claim @caches.has_same_objects(old @caches)
-  claim every spot: Spot { @marks.keeps_mark(old @marks, spot) }
+  claim every spot: Spot { @spares.marks.keeps_mark(old @spares.marks, spot) }
   claim never panics except [PageLists.add_list]
 
   chosen = Layout.choose(kind.size, @caches.pages.page_count)
@@ -160,7 +156,7 @@ pub fn Allocator.add_cache(edit self, take kind: Kind<Kernel>) -> CacheId fails 
 
   cache = @caches.add(chosen, kind.auto_reset)
   if kind.auto_reset { @watches_frees = true }
-  @marks.add_cache()
+  @spares.add_cache()
   @owners.push(Owner { cache, kind })
   cache
 }
@@ -186,7 +182,7 @@ pub inline fn Allocator.allocate(edit self, cache: CacheId, edit kernel: Kernel)
     succeeds
       and not (old self).is_live(result)
       and @caches.keeps_objects(old @caches)
-      and identical(@marks, old @marks)
+      and identical(@spares.marks, old @spares.marks)
       and every other: Handle {
         other == result or @is_live(other) == (old self).is_live(other)
       }
@@ -215,7 +211,7 @@ pub inline fn Allocator.allocate(edit self, cache: CacheId, edit kernel: Kernel)
     decreases Int(not @caches.has_free_object(cache))
 
     if @caches.allocate(cache) is some(handle) {
-      note_change(edit @survey, spot_of(handle))
+      @spares.note_allocation(spot_of(handle))
       proof bytes_follow_the_layout(@caches, handle)
       return handle
     }
@@ -244,19 +240,18 @@ pub fn Allocator.free(edit self, handle: Handle) fails NotInUse {
   claim never panics
   claim never allocates
 
-  proof counts_are_bounded(@marks)
+  proof counts_are_bounded(@spares.marks)
   @caches.free(handle)
   if not @watches_frees { return }
 
   if @caches.resets_any() {
     @caches.reset(handle)
   } else {
-    @watches_frees = @is_running_callbacks or @marks.count > 0 or @survey is not none
+    @watches_frees = @is_running_callbacks or not @spares.is_idle()
   }
 
   if @is_running_callbacks { @oldest_freed = min(@oldest_freed, serial_of(handle)) }
-  @marks.remove(spot_of(handle))
-  note_change(edit @survey, spot_of(handle))
+  @spares.note_free(spot_of(handle))
 }
 
 // Says that the owner could do without an object, so that it may be offered to its kind's `evict`
@@ -267,12 +262,10 @@ pub fn Allocator.mark_spare(edit self, handle: Handle) fails NotInUse {
   claim identical(@caches, old @caches) and @keeps_other_marks(old self, handle)
   claim never panics except [caches.count_one]
 
-  proof counts_are_bounded(@marks)
+  proof counts_are_bounded(@spares.marks)
   cache = @caches.cache_of(handle) else fail NotInUse {}
-  if @marks.has(spot_of(handle)) { return }
   @watches_frees = true
-  @marks.add(cache, spot_of(handle))
-  note_change(edit @survey, spot_of(handle))
+  @spares.mark(cache, spot_of(handle))
 }
 
 // Says that the owner needs an object after all. If it isn't spare, this changes nothing.
@@ -283,23 +276,21 @@ pub fn Allocator.unmark_spare(edit self, handle: Handle) fails NotInUse {
   claim never panics
 
   if not @is_live(handle) { fail NotInUse {} }
-  if not @marks.has(spot_of(handle)) { return }
-  @marks.remove(spot_of(handle))
-  note_change(edit @survey, spot_of(handle))
+  @spares.unmark(spot_of(handle))
 }
 
 pub fn Allocator.is_spare(self, handle: Handle) -> Bool {
   claim if result { @is_live(handle) }
   claim never panics
 
-  @is_live(handle) and @marks.has(spot_of(handle))
+  @is_live(handle) and @spares.marks.has(spot_of(handle))
 }
 
 // Releases every empty slab, which destroys its objects. Call this at shutdown, after the last
 // `free`, because dropping an allocator destroys nothing.
 pub fn Allocator.release_empty_slabs(edit self, edit kernel: Kernel) {
   claim not @caches.has_empty_slab()
-  claim identical(@marks, old @marks)
+  claim identical(@spares.marks, old @spares.marks)
   claim @caches.has_same_objects(old @caches)
 
   while @release_a_slab(edit kernel) {
@@ -341,7 +332,7 @@ pub fn Allocator.stats(self, cache: CacheId) -> Stats {
   require @caches.has(cache)
   claim never panics
 
-  @caches.stats(cache, page => @marks.count_at(page))
+  @caches.stats(cache, page => @spares.marks.count_at(page))
 }
 
 // Returns the number of the first page of each slab on one of a cache's three lists.

@@ -49,10 +49,8 @@ pub fn Survey.new(page_count: PageCount) -> Survey {
   }
 }
 
-// Notes that an object has been allocated, freed, marked or unmarked, if there's a survey yet.
-pub inline fn note_change(edit survey: Survey?, spot: Spot) {
-  if edit survey is some(kept) { kept.changed.add(spot.page) }
-}
+// Notes that an object has been allocated, freed, marked or unmarked in the slab at a page.
+pub inline fn Survey.note_change(edit self, page: Page) { @changed.add(page) }
 
 // Of the blocks of this many pages that qualify, returns the first with the fewest objects.
 pub fn Survey.choose_block(edit self, caches: Caches, marks: Marks, size: PageCount) -> Block? {

@@ -102,9 +102,10 @@ pub fn Marks.offerable_at(self, page: Page) -> MarkCount {
 // Whether any of them was marked too late for that.
 pub fn Marks.has_late_mark(self, page: Page) -> Bool { @offerable_at(page) != @count_at(page) }
 
-// Marks one of a cache's objects, unless it has a mark already.
-pub fn Marks.add(edit self, cache: CacheId, spot: Spot) {
+// Marks one of a cache's objects. Returns false if it has a mark already.
+pub fn Marks.add(edit self, cache: CacheId, spot: Spot) -> Bool {
   require @has_cache(cache) and spot.page < @page_count and spot.slot < max_capacity
+  claim result == not (old self).has(spot)
   claim every other: Spot { other == spot or @keeps_mark(old self, other) }
   claim every page: Page { @offerable_at(page) == (old self).offerable_at(page) }
   claim every page: Page {
@@ -121,7 +122,7 @@ pub fn Marks.add(edit self, cache: CacheId, spot: Spot) {
       and every other: Spot { other == spot or @number(other) < @number(spot) }
   }
 
-  if @has(spot) { return }
+  if @has(spot) { return false }
   proof counts_are_bounded(self)
   head = @head_of(cache)
   newest = @rows[head.page].slots[head.slot].previous
@@ -138,13 +139,15 @@ pub fn Marks.add(edit self, cache: CacheId, spot: Spot) {
   @rows[newest.page].set_next(newest.slot, spot)
   @rows[head.page].set_previous(head.slot, spot)
   @count += 1
+  true
 }
 
-// Takes away an object's mark, if it has one.
-pub fn Marks.remove(edit self, spot: Spot) {
+// Takes away an object's mark. Returns false if it has none.
+pub fn Marks.remove(edit self, spot: Spot) -> Bool {
   spec was_offerable = (old self).can_offer(spot)
 
-  claim not @has(spot) and ((old self).has(spot) or identical(self, old self))
+  claim result == (old self).has(spot)
+  claim not @has(spot) and (result or identical(self, old self))
   claim every other: Spot { other == spot or @keeps_mark(old self, other) }
   claim @count <= old @count and @offerable_count == old @offerable_count - Int(was_offerable)
   claim every page: Page {
@@ -157,7 +160,7 @@ pub fn Marks.remove(edit self, spot: Spot) {
 
   claim never panics
 
-  if not @has(spot) { return }
+  if not @has(spot) { return false }
   proof counts_are_bounded(self)
   mark = @rows[spot.page].slots[spot.slot]
 
@@ -166,6 +169,7 @@ pub fn Marks.remove(edit self, spot: Spot) {
   @rows[mark.next.page].set_previous(mark.next.slot, mark.previous)
   @rows[spot.page].remove(spot.slot)
   @count -= 1
+  true
 }
 
 // Until the next call, the objects that can be offered are those that are marked now, and stay so.

@@ -11,18 +11,19 @@ pub spec fn Allocator.free_objects_are_reset(self) -> Bool { @caches.free_object
 // Whether every object but this one has the mark that it had, or still has none.
 spec fn Allocator.keeps_other_marks(self, before: Allocator<Kernel>, handle: Handle) -> Bool {
   every spot: Spot {
-    spot == spot_of(handle) or @marks.keeps_mark(before.marks, spot)
+    spot == spot_of(handle) or @spares.marks.keeps_mark(before.spares.marks, spot)
   }
 }
 
 // Whether the cache has an object of its own to offer, or a block could be cleared for one.
 spec fn Allocator.has_offer(self, cache: CacheId) -> Bool {
-  @marks.has_offer_in(cache)
-    or (@caches.has(cache) and has_block_to_clear(@caches, @marks, @caches.fewest_pages(cache)))
+  @spares.marks.has_offer_in(cache)
+    or (@caches.has(cache)
+      and has_block_to_clear(@caches, @spares.marks, @caches.fewest_pages(cache)))
 }
 
 spec fn Allocator.can_clear(self, block: Block) -> Bool {
-  block.end() <= @marks.page_count and qualifies(block, @caches, @marks)
+  block.end() <= @spares.marks.page_count and qualifies(block, @caches, @spares.marks)
 }
 
 // Whether the last round of callbacks freed no object that's older than the allocation, or else
