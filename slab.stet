@@ -14,7 +14,8 @@ import ./src/caches {
   Caches, Spot, bytes_follow_the_layout, live_count_is_bounded, object_is_apart,
   object_is_in_its_block, serial_of, slots_are_apart, spot_of,
 }
-import ./src/clearing { has_block_to_clear, qualifies }
+import ./src/clearing { has_block_to_clear }
+import ./src/features { Features }
 import ./src/layout { Layout }
 import ./src/marks { counts_are_bounded }
 import ./src/page_lists { Page, PageLists }
@@ -73,13 +74,8 @@ pub unique type Allocator<Kernel> {
   // Each cache with its kind, by the cache's index.
   owners: List<Owner<Kernel>>,
 
-  // Whether an allocation has got as far as callbacks, of either sort.
-  is_running_callbacks: Bool,
-
-  // It's set while reclaiming, while any object is spare, once there's a survey, and once any kind
-  // asks to be reset, so that an ordinary `free` has just one thing to test. The first to find none
-  // of those clears it.
-  watches_frees: Bool = false,
+  // Whether resets, callbacks and spare objects are in play, which is all that `free` has to test.
+  active: Features,
 
   // The lowest serial that has been freed in this round of reclaim callbacks.
   oldest_freed: u64 = u64.max_value(),
@@ -90,8 +86,8 @@ pub unique type Allocator<Kernel> {
   }
   claim every owner in @owners { owner.kind.auto_reset == @caches.resets(owner.cache) }
   claim @spares.follows(@caches)
-  claim @watches_frees
-    or (not @is_running_callbacks and @spares.is_idle() and not @caches.resets_any())
+  claim @active.has(:resets) == @caches.resets_any()
+  claim @active.has(:spares) or @spares.is_idle()
 
   // Each free object of a kind that asks is as its constructor left it, whoever makes the call.
   claim every pub method except [bytes, allocate] {
@@ -100,8 +96,8 @@ pub unique type Allocator<Kernel> {
 
   // Nothing that a callback can call adds to what the allocation under way can offer.
   claim every pub method except [bytes] {
-    if old @is_running_callbacks {
-      @is_running_callbacks and @spares.marks.offers_no_more_than(old @spares.marks)
+    if (old @active).has(:callbacks) {
+      @active.has(:callbacks) and @spares.marks.offers_no_more_than(old @spares.marks)
     }
   }
 
@@ -129,7 +125,7 @@ pub fn Allocator.new(page_count: PageCount) -> Allocator<Kernel> {
     caches: Caches.new(page_count),
     spares: Spares.new(page_count),
     owners: [],
-    is_running_callbacks: false,
+    active: Features.new(),
   }
 }
 
@@ -155,7 +151,7 @@ pub fn Allocator.add_cache(edit self, take kind: Kind<Kernel>) -> CacheId fails 
     else fail ObjectTooLarge { name: kind.name, size: kind.size }
 
   cache = @caches.add(chosen, kind.auto_reset)
-  if kind.auto_reset { @watches_frees = true }
+  if kind.auto_reset { @active.add(:resets) }
   @spares.add_cache()
   @owners.push(Owner { cache, kind })
   cache
@@ -172,10 +168,10 @@ pub inline fn Allocator.allocate(edit self, cache: CacheId, edit kernel: Kernel)
   claim if succeeds { @bytes(result)?.size == @caches.object_size(cache) }
   claim if (old self).caches.has_free_object(cache) { succeeds }
   claim if fails { @caches.is_exhausted(cache) }
-  claim if fails and not old @is_running_callbacks { not @has_offer(cache) }
+  claim if fails and not (old @active).has(:callbacks) { not @has_offer(cache) }
 
   // There's no limit on rounds of callbacks, in a pool of any size.
-  claim if fails and not old @is_running_callbacks { @has_asked_enough(old @caches) }
+  claim if fails and not (old @active).has(:callbacks) { @has_asked_enough(old @caches) }
 
   // Only a callback could change another object, and none is called if the cache has room.
   claim if (old self).caches.has_free_object(cache) {
@@ -232,7 +228,7 @@ pub fn Allocator.free(edit self, handle: Handle) fails NotInUse {
   claim @keeps_other_marks(old self, handle)
 
   // Whatever a callback gives back counts toward another round.
-  claim if succeeds and @is_running_callbacks {
+  claim if succeeds and @active.has(:callbacks) {
     @oldest_freed == min(old @oldest_freed, serial_of(handle))
   }
 
@@ -242,16 +238,14 @@ pub fn Allocator.free(edit self, handle: Handle) fails NotInUse {
 
   proof counts_are_bounded(@spares.marks)
   @caches.free(handle)
-  if not @watches_frees { return }
+  if @active.is_empty() { return }
 
-  if @caches.resets_any() {
-    @caches.reset(handle)
-  } else {
-    @watches_frees = @is_running_callbacks or not @spares.is_idle()
+  if @active.has(:resets) { @caches.reset(handle) }
+  if @active.has(:callbacks) { @oldest_freed = min(@oldest_freed, serial_of(handle)) }
+  if @active.has(:spares) {
+    @spares.note_free(spot_of(handle))
+    if @spares.is_idle() { @active.remove(:spares) }
   }
-
-  if @is_running_callbacks { @oldest_freed = min(@oldest_freed, serial_of(handle)) }
-  @spares.note_free(spot_of(handle))
 }
 
 // Says that the owner could do without an object, so that it may be offered to its kind's `evict`
@@ -264,7 +258,7 @@ pub fn Allocator.mark_spare(edit self, handle: Handle) fails NotInUse {
 
   proof counts_are_bounded(@spares.marks)
   cache = @caches.cache_of(handle) else fail NotInUse {}
-  @watches_frees = true
+  @active.add(:spares)
   @spares.mark(cache, spot_of(handle))
 }
 

@@ -5,8 +5,8 @@
 
 import ./block_costs { Block }
 import ./caches { CacheId, Caches, Spot }
-import ./clearing { Survey, marks_are_live }
-import ./marks { Marks }
+import ./clearing { Survey, has_block_to_clear, marks_are_live, qualifies }
+import ./marks { Marks, counts_are_bounded }
 import ./page_pool { PageCount }
 
 pub type Spares {
@@ -39,19 +39,39 @@ pub inline fn Spares.note_free(edit self, spot: Spot) {
   @note_change(spot)
 }
 
-// Whether there's no mark and no survey, so that a free would change nothing here.
+// Whether there's no mark and no survey, so that there's nothing to offer or to keep up to date.
 pub fn Spares.is_idle(self) -> Bool { @marks.count == 0 and @survey is none }
 
 // Until the next call, the objects that can be offered are those that are marked now, and stay so.
 pub inline fn Spares.start_offers(edit self) { @marks.start_offers() }
 
+pub fn Spares.can_offer_any(self) -> Bool { @marks.offerable_count > 0 }
+
 // Of the blocks of this many pages that qualify, returns the first with the fewest objects.
-pub inline fn Spares.choose_block(edit self, caches: Caches, size: PageCount) -> Block? {
+pub fn Spares.choose_block(edit self, caches: Caches, size: PageCount) -> Block? {
+  require size.is_power_of_two()
+  claim @has_only_surveyed(old self, caches)
+  claim if (old self).follows(caches) {
+    if result is some(chosen) {
+      @can_clear(chosen, caches)
+    } else {
+      not has_block_to_clear(caches, @marks, size)
+    }
+  }
+
+  proof counts_are_bounded(@marks)
+  if @is_idle() { return none }
   started(edit @survey, @marks.page_count).choose_block(caches, @marks, size)
 }
 
 // Returns the first of a block's objects, or none if the block doesn't qualify.
-pub inline fn Spares.first_offer(edit self, caches: Caches, block: Block) -> Spot? {
+pub fn Spares.first_offer(edit self, caches: Caches, block: Block) -> Spot? {
+  claim @has_only_surveyed(old self, caches)
+  claim if (old self).follows(caches) { (result is not none) == @can_clear(block, caches) }
+  claim if result is some(spot) { block.has_page(spot.page) and @marks.can_offer(spot) }
+
+  proof counts_are_bounded(@marks)
+  if @is_idle() { return none }
   started(edit @survey, @marks.page_count).first_offer(caches, @marks, block)
 }
 
@@ -66,7 +86,7 @@ inline fn Spares.note_change(edit self, spot: Spot) {
   if edit @survey is some(survey) { survey.note_change(spot.page) }
 }
 
-// The allocator's claims use this definition, which is never compiled.
+// The claims above are written in terms of these definitions, which are never compiled.
 
 // Whether the marks are for these caches' live objects, and any survey has heard of every change.
 pub spec fn Spares.follows(self, caches: Caches) -> Bool {
@@ -74,4 +94,15 @@ pub spec fn Spares.follows(self, caches: Caches) -> Bool {
     and @marks.cache_count() == caches.count()
     and marks_are_live(caches, @marks)
     and if @survey is some(survey) { survey.follows(caches, @marks) }
+}
+
+pub spec fn Spares.can_clear(self, block: Block, caches: Caches) -> Bool {
+  block.end() <= @marks.page_count and qualifies(block, caches, @marks)
+}
+
+// Whether nothing has changed but the survey, which is still to be trusted if it was before.
+pub spec fn Spares.has_only_surveyed(self, before: Spares, caches: Caches) -> Bool {
+  identical(@marks, before.marks)
+    and @is_idle() == before.is_idle()
+    and if before.follows(caches) { @follows(caches) }
 }

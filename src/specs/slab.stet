@@ -22,10 +22,6 @@ spec fn Allocator.has_offer(self, cache: CacheId) -> Bool {
       and has_block_to_clear(@caches, @spares.marks, @caches.fewest_pages(cache)))
 }
 
-spec fn Allocator.can_clear(self, block: Block) -> Bool {
-  block.end() <= @spares.marks.page_count and qualifies(block, @caches, @spares.marks)
-}
-
 // Whether the last round of callbacks freed no object that's older than the allocation, or else
 // there have been more rounds than there were such objects.
 spec fn Allocator.has_asked_enough(self, before: Caches) -> Bool {
