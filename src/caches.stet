@@ -255,11 +255,11 @@ pub fn Caches.may_grow(self, id: CacheId) -> Bool {
   @largest_block_for(id) is not none or @search_start < @caches.size
 }
 
-// How many pages are in the smallest block that holds one of a cache's objects.
-pub fn Caches.fewest_pages(self, id: CacheId) -> PageCount {
+// The order of the smallest block that holds one of a cache's objects.
+pub fn Caches.smallest_order(self, id: CacheId) -> Order {
   require @has(id)
 
-  @caches[id.index].layout.fewest_pages()
+  @caches[id.index].layout.smallest_order()
 }
 
 // Returns the first cache that has an empty slab, if any has.

@@ -76,15 +76,15 @@ pub fn stride_for(object_size: Span) -> Int { (object_size + alignment - 1) & ~(
 
 pub fn Layout.page_count(self) -> Size { 1 << @order }
 
-// How many pages are in the smallest block that holds one object.
-pub fn Layout.fewest_pages(self) -> PageCount {
-  claim result.is_power_of_two() and @object_size <= result * page_size
-  claim result == 1 or result * page_size < 2 * @object_size
+// The order of the smallest block that holds one object.
+pub fn Layout.smallest_order(self) -> Order {
+  claim @object_size <= page_size << result
+  claim result == 0 or page_size << result < 2 * @object_size
 
   var order = @order
   while order > 0 and @fits_in(order - 1) { order -= 1 }
 
-  1 << order
+  order
 }
 
 // How far an object is from the start of its slab, in bytes.

@@ -34,5 +34,5 @@ test "a smaller slab has as many objects as fit" {
   usual = Layout.choose(4112, 64) else panic("it fits")
   expect usual.limited_to(4) == usual and usual.limited_to(3).capacity == 7
   expect usual.limited_to(2).capacity == 3 and usual.limited_to(1).capacity == 1
-  expect usual.fits_in(1) and not usual.fits_in(0)
+  expect usual.fits_in(1) and not usual.fits_in(0) and usual.smallest_order() == 1
 }

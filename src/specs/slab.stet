@@ -19,7 +19,7 @@ spec fn Allocator.keeps_other_marks(self, before: Allocator<Kernel>, handle: Han
 spec fn Allocator.has_offer(self, cache: CacheId) -> Bool {
   @spares.marks.has_offer_in(cache)
     or (@caches.has(cache)
-      and has_block_to_clear(@caches, @spares.marks, @caches.fewest_pages(cache)))
+      and has_block_to_clear(@caches, @spares.marks, @caches.smallest_order(cache)))
 }
 
 // Whether the last round of callbacks freed no object that's older than the allocation, or else
