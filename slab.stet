@@ -188,7 +188,7 @@ pub inline fn Allocator.allocate(edit self, cache: CacheId, edit kernel: Kernel)
   // that one could make leaves the free objects reset.
   claim if (old self).free_objects_are_reset() and Allocator.run_callbacks never called {
     @free_objects_are_reset()
-      and if succeeds and @caches.resets(cache) { @caches.is_original(result) }
+      and if succeeds and @caches.resets(cache) { @caches.is_original(spot_of(result)) }
   }
 
   // If the cache has a free object, it takes one without trying to make room.
@@ -240,7 +240,7 @@ pub fn Allocator.free(edit self, handle: Handle) fails NotInUse {
   @caches.free(handle)
   if @active.is_empty() { return }
 
-  if @active.has(:resets) { @caches.reset(handle) }
+  if @active.has(:resets) { @caches.reset(spot_of(handle)) }
   if @active.has(:callbacks) { @oldest_freed = min(@oldest_freed, serial_of(handle)) }
   if @active.has(:spares) {
     @spares.note_free(spot_of(handle))

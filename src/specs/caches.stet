@@ -78,43 +78,43 @@ pub spec fn Caches.is_exhausted(self, id: CacheId) -> Bool {
 
 // Where objects are
 
-// Whether there's an object in a handle's slot, be it in use or free.
-spec fn Caches.has_slot(self, handle: Handle) -> Bool {
-  @slab_at(handle.page) is some(slab) and handle.slot < slab.slots.size
+// Whether there's an object at a spot, be it in use or free.
+spec fn Caches.has_slot(self, spot: Spot) -> Bool {
+  @slab_at(spot.page) is some(slab) and spot.slot < slab.slots.size
 }
 
 // Where an object starts and ends, going by its cache's layout.
-pub spec fn Caches.start_of(self, handle: Handle) -> Int {
-  handle.page * page_size
-    + if @layout_at(handle.page) is some(layout) { layout.offset(handle.slot) } else { 0 }
+pub spec fn Caches.start_of(self, spot: Spot) -> Int {
+  spot.page * page_size
+    + if @layout_at(spot.page) is some(layout) { layout.offset(spot.slot) } else { 0 }
 }
 
-pub spec fn Caches.end_of(self, handle: Handle) -> Int {
-  @start_of(handle) + if @layout_at(handle.page) is some(layout) { layout.object_size } else { 0 }
+pub spec fn Caches.end_of(self, spot: Spot) -> Int {
+  @start_of(spot) + if @layout_at(spot.page) is some(layout) { layout.object_size } else { 0 }
 }
 
 // Whether an object is inside its slab's block. The slab's own copy of the object size has to give
 // the same place as the layout does.
-pub spec fn Caches.lies_in_its_block(self, handle: Handle) -> Bool {
-  if @has_slot(handle) {
-    @slab_at(handle.page) is some(slab)
-      and @start_of(handle) == slab.address(handle.page, handle.slot)
-      and @end_of(handle) == @start_of(handle) + slab.object_size
-      and handle.page * page_size <= @start_of(handle) < @end_of(handle)
-      and @end_of(handle) <= (handle.page + @pages.lent_size(handle.page)) * page_size
-      and @end_of(handle) <= @memory.size
-      and @start_of(handle) % alignment == 0
+pub spec fn Caches.lies_in_its_block(self, spot: Spot) -> Bool {
+  if @has_slot(spot) {
+    @slab_at(spot.page) is some(slab)
+      and @start_of(spot) == slab.address(spot.page, spot.slot)
+      and @end_of(spot) == @start_of(spot) + slab.object_size
+      and spot.page * page_size <= @start_of(spot) < @end_of(spot)
+      and @end_of(spot) <= (spot.page + @pages.lent_size(spot.page)) * page_size
+      and @end_of(spot) <= @memory.size
+      and @start_of(spot) % alignment == 0
   }
 }
 
-spec fn Caches.are_apart(self, a: Handle, b: Handle) -> Bool {
+spec fn Caches.are_apart(self, a: Spot, b: Spot) -> Bool {
   @end_of(a) <= @start_of(b) or @end_of(b) <= @start_of(a)
 }
 
-// Whether the object in a handle's slot overlaps no other, be that in use or free.
-pub spec fn Caches.is_apart(self, handle: Handle) -> Bool {
-  every other: Handle {
-    if @has_slot(other) and spot_of(other) != spot_of(handle) { @are_apart(handle, other) }
+// Whether the object at a spot overlaps no other, be that in use or free.
+pub spec fn Caches.is_apart(self, spot: Spot) -> Bool {
+  every other: Spot {
+    if @has_slot(other) and other != spot { @are_apart(spot, other) }
   }
 }
 
@@ -140,14 +140,17 @@ pub spec fn Caches.has_expired(self, handle: Handle) -> Bool {
 // Whether each object that was live, and still is, has the same place and the same bytes.
 pub spec fn Caches.keeps_objects(self, before: Caches) -> Bool {
   @memory.size == before.memory.size and every handle: Handle {
-    if before.is_live(handle) and @is_live(handle) {
-      @start_of(handle) == before.start_of(handle)
-        and @end_of(handle) == before.end_of(handle)
-        and every at in 0..@memory.size {
-          if @start_of(handle) <= at < @end_of(handle) { @memory[at] == before.memory[at] }
-        }
-    }
+    if before.is_live(handle) and @is_live(handle) { @keeps_object(before, spot_of(handle)) }
   }
+}
+
+spec fn Caches.keeps_object(self, before: Caches, spot: Spot) -> Bool {
+  @memory.size == before.memory.size
+    and @start_of(spot) == before.start_of(spot)
+    and @end_of(spot) == before.end_of(spot)
+    and every at in 0..@memory.size {
+      if @start_of(spot) <= at < @end_of(spot) { @memory[at] == before.memory[at] }
+    }
 }
 
 pub spec fn Caches.has_same_objects(self, before: Caches) -> Bool {
@@ -165,31 +168,29 @@ spec fn Caches.resets_at(self, page: Page) -> Bool {
   @slab_at(page) is some(slab) and @resets(CacheId { index: slab.cache })
 }
 
-// Whether the object in a handle's slot has just the bytes that its constructor left in it.
-pub spec fn Caches.is_original(self, handle: Handle) -> Bool {
+// Whether the object at a spot has just the bytes that its constructor left in it.
+pub spec fn Caches.is_original(self, spot: Spot) -> Bool {
   @originals.size == @memory.size and every at in 0..@memory.size {
-    if @start_of(handle) <= at < @end_of(handle) { @memory[at] == @originals[at] }
+    if @start_of(spot) <= at < @end_of(spot) { @memory[at] == @originals[at] }
   }
 }
 
-spec fn Caches.keeps_original(self, before: Caches, handle: Handle) -> Bool {
+spec fn Caches.keeps_original(self, before: Caches, spot: Spot) -> Bool {
   @originals.size == before.originals.size and every at in 0..@originals.size {
-    if @start_of(handle) <= at < @end_of(handle) { @originals[at] == before.originals[at] }
+    if @start_of(spot) <= at < @end_of(spot) { @originals[at] == before.originals[at] }
   }
 }
 
 // Whether each free object of a cache that resets them is as its constructor left it.
 pub spec fn Caches.free_objects_are_reset(self) -> Bool {
-  every handle: Handle {
-    if @is_free(handle) and @resets_at(handle.page) { @is_original(handle) }
+  every spot: Spot {
+    if @is_free(spot) and @resets_at(spot.page) { @is_original(spot) }
   }
 }
 
-spec fn Caches.free_objects_are_reset_except(self, freed: Handle) -> Bool {
-  every handle: Handle {
-    if @is_free(handle) and @resets_at(handle.page) and spot_of(handle) != spot_of(freed) {
-      @is_original(handle)
-    }
+spec fn Caches.free_objects_are_reset_except(self, freed: Spot) -> Bool {
+  every spot: Spot {
+    if @is_free(spot) and @resets_at(spot.page) and spot != freed { @is_original(spot) }
   }
 }
 
