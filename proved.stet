@@ -19,6 +19,7 @@ pub fn write_byte(
     live_objects_never_overlap(allocator, handle, other)
   }
 
+  proof slab.bytes_are_at_the_address(allocator, handle)
   proof if allocator.is_live(handle) { slab.free_objects_are_out_of_reach(allocator, handle) }
 
   edit object = allocator.bytes(handle) else return

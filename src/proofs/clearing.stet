@@ -3,6 +3,10 @@
 part of clearing
 
 // Comparing a slab's two counts gives the same answer as looking at each of its objects.
+//
+// This is a result in its own right, and has to stay although no other proof uses it. The claims in
+// clearing.stet go by those counts, and only this shows that a block which qualifies by them has
+// nothing but spare objects.
 pub proof fn counts_speak_for_objects(caches: Caches, marks: Marks, page: Page) {
   require marks_are_live(caches, marks)
   claim marks.offerable_at(page) <= caches.in_use_at(page)
