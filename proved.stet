@@ -28,12 +28,12 @@ pub fn write_byte(
 
 // A claim that a call never panics would cover its callbacks too, so it can't go on the allocator's
 // own methods. These callbacks don't panic, and the proofs know nothing else about what they do.
-pub data Kernel { spare: List<Handle>, needed: List<Handle>, idle: List<Handle>, byte: u8 }
+pub data Kernel { reclaimable: List<Handle>, needed: List<Handle>, idle: List<Handle>, byte: u8 }
 
 fn scribble(edit kernel: Kernel, edit object: [u8]) { object.fill(kernel.byte) }
 
-fn free_spares(edit kernel: Kernel, edit allocator: Allocator<Kernel>) {
-  for handle in kernel.spare {
+fn free_reclaimable(edit kernel: Kernel, edit allocator: Allocator<Kernel>) {
+  for handle in kernel.reclaimable {
     allocator.free(handle) catch _ {}
   }
 }
@@ -43,7 +43,7 @@ fn free_or_keep(edit kernel: Kernel, edit allocator: Allocator<Kernel>, offered:
     allocator.free(offered) catch _ {}
   }
 
-  free_spares(edit kernel, edit allocator)
+  free_reclaimable(edit kernel, edit allocator)
   for handle in kernel.needed {
     allocator.unmark_spare(handle) catch _ {}
   }
@@ -59,7 +59,7 @@ pub fn busy_kind() -> Kind<Kernel> {
     size: 1,
     construct: scribble,
     destroy: scribble,
-    reclaim: free_spares,
+    reclaim: free_reclaimable,
     evict: free_or_keep,
   }
 }

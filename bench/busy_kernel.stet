@@ -32,14 +32,14 @@ table Resource | size: Int | kept_per_page: F64 {
 
 const usual_mix: [Resource; 8] = [:timer, :timer, :timer, :timer, :timer, :task, :task, :pipe]
 
-// Every object has a mark from its constructor, and then a value, which is 0 while it's free.
-const mark: u64 = 0x5afe_57ac_5afe_57ac
+// Every object has a stamp from its constructor, and then a value, which is 0 while it's free.
+const stamp: u64 = 0x5afe_57ac_5afe_57ac
 const value_at = 8
 
 // The state that the callbacks can reach.
 type Tables {
   // For each Resource, the objects that the kernel is finished with but hasn't freed.
-  spare: [List<Handle>; 3] = [[], [], []],
+  reclaimable: [List<Handle>; 3] = [[], [], []],
   operations: Int = 0,
   reclaims: Int = 0,
   checksum: u64 = 0,
@@ -57,12 +57,12 @@ type Kernel {
   refusals: Int = 0,
 }
 
-fn construct(edit _tables: Tables, edit object: [u8]) { object.store_le64(0, mark) }
+fn construct(edit _tables: Tables, edit object: [u8]) { object.store_le64(0, stamp) }
 
 fn reclaim(edit tables: Tables, edit allocator: Allocator<Tables>, resource: Resource) {
   tables.reclaims += 1
   for _ in 0..reclaim_batch {
-    handle = tables.spare[Int(resource)].pop() else return
+    handle = tables.reclaimable[Int(resource)].pop() else return
     free(edit tables, edit allocator, handle)
   }
 }
@@ -85,7 +85,7 @@ fn Kernel.step(edit self, in_demand: Resource, limits: [Int]) {
 
   @tables.operations += 1
   edit object = @allocator.bytes(handle) else panic("a new object is live")
-  if object.load_le64(0) != mark or object.load_le64(value_at) != 0 { panic("it isn't ready") }
+  if object.load_le64(0) != stamp or object.load_le64(value_at) != 0 { panic("it isn't ready") }
   object.store_le64(value_at, dice | 1)
 
   if (dice >> 4) & 15 < 5 {
@@ -106,7 +106,7 @@ fn Kernel.retire(edit self, resource: Resource) {
   edit kept = @kept[Int(resource)]
   if kept.is_empty() { return }
   handle = kept.swap_remove(@rng.below(kept.size))
-  if @rng.below(4) == 0 { return @tables.spare[Int(resource)].push(handle) }
+  if @rng.below(4) == 0 { return @tables.reclaimable[Int(resource)].push(handle) }
   free(edit @tables, edit @allocator, handle)
 }
 

@@ -6,7 +6,7 @@
 import slab { Allocator, CacheId, Handle, Kind, page_size }
 
 type Job =
-  // Every owner is asked, and has nothing to spare.
+  // Every owner is asked, and has nothing to give back.
   | refuse
 
   // The last cache's owner gives back one object in each round, until its slab is empty.
@@ -16,7 +16,7 @@ type Job =
   | release
   | grow
 
-type Tables { spare: List<Handle> = [] }
+type Tables { reclaimable: List<Handle> = [] }
 
 type Kernel {
   allocator: Allocator<Tables>,
@@ -27,7 +27,7 @@ type Kernel {
 }
 
 fn free_one(edit tables: Tables, edit allocator: Allocator<Tables>) {
-  handle = tables.spare.pop() else return
+  handle = tables.reclaimable.pop() else return
   allocator.free(handle) catch _ { panic("double free") }
 }
 
@@ -45,7 +45,7 @@ fn Kernel.perform(edit self, job: Job) {
       panic("the pool is full")
     }
     :reclaim => {
-      @tables.spare = List.filled_by(4, _ => @allocate(@timers))
+      @tables.reclaimable = List.filled_by(4, _ => @allocate(@timers))
       @use_briefly(@whole_pool)
     }
     :release | :grow => {

@@ -464,7 +464,7 @@ fn any_action(edit rng: random.Rng) -> Action {
 }
 
 // These keep a pool full, with most of its objects spare, so that many blocks qualify or nearly do.
-fn sparing_steps(seed: Int, count: Size) -> List<Step> {
+fn marking_steps(seed: Int, count: Size) -> List<Step> {
   var rng = random.new(seed)
   List<Step>.filled_by(count, _ => {
     pick = u16(rng.below(1 << 16))
@@ -497,7 +497,7 @@ test "a pool of spare objects gets the plain answers" (
   sizes: Sizes,
   seed: u32,
 ) {
-  _ = compare(page_count, sizes, sparing_steps(seed, 400))
+  _ = compare(page_count, sizes, marking_steps(seed, 400))
 }
 
 test "kinds that ask to be reset get the plain answers" (
@@ -506,12 +506,12 @@ test "kinds that ask to be reset get the plain answers" (
   resets: u8,
   seed: u32,
 ) {
-  _ = compare(page_count, sizes, sparing_steps(seed, 200) + busy_steps(seed, 4, 60), resets)
+  _ = compare(page_count, sizes, marking_steps(seed, 200) + busy_steps(seed, 4, 60), resets)
 }
 
 test "spare objects in slabs of many sizes get the plain answers" {
   sizes = [256, 1500, 2500, 4096, 4112, 9000]
-  story = compare(each(4, 7, 16, 37, 64), sizes, sparing_steps(each(1, 2), 4000))
+  story = compare(each(4, 7, 16, 37, 64), sizes, marking_steps(each(1, 2), 4000))
   expect story.has(:refused)
   for kind in 0..sizes.size {
     expect story.any(event => event is :offered(owner, _) and owner == kind)
@@ -538,7 +538,7 @@ test "slabs of the smallest objects get the plain answers as they fill and empty
 // wanted.
 test "blocks of many sizes, asked for in turn, get the plain answers" {
   sizes = [1024] + List.filled_by(5, order => page_size << order)
-  story = compare(each(32, 53, 100), sizes, sparing_steps(each(3, 4), 4000))
+  story = compare(each(32, 53, 100), sizes, marking_steps(each(3, 4), 4000))
   expect story.has(:refused)
   for kind in 0..sizes.size {
     expect story.any(event => event is :offered(owner, _) and owner == kind)

@@ -9,9 +9,9 @@ import slab { Allocator, CacheId, Handle, Kind, NotInUse, Occupancy, page_size }
 // 16 pages on, the 2,500-byte objects have slabs of two pages, and fall back to one.
 const sizes = [1001, 2048, 2500, 4096, 9000]
 
-// Each object has the number that its constructor gave it in its first four bytes, and a mark that
+// Each object has the number that its constructor gave it in its first four bytes, and a stamp that
 // its last user chose in its last four.
-data PlainObject { number: u32, mark: u32 = 0, handle: Handle? = none }
+data PlainObject { number: u32, stamp: u32 = 0, handle: Handle? = none }
 data PlainSlab { kind: Int, page: Int, page_count: Int, objects: List<PlainObject> }
 
 fn PlainSlab.occupancy(self) -> Occupancy {
@@ -204,15 +204,15 @@ fn Plain.note_allocated(edit self, kind: Int, handle: Handle, edit bytes: [u8]) 
   expect if auto_reset {
     is_as_constructed(bytes)
   } else {
-    bytes.load_le32(bytes.size - 4) == object.mark
+    bytes.load_le32(bytes.size - 4) == object.stamp
   }
 
   expect not @live.has(handle) and not @freed.has(handle)
 
   object.handle = handle
-  object.mark = u32(@live.size + @freed.size + 1)
+  object.stamp = u32(@live.size + @freed.size + 1)
   bytes[4..].fill(255)
-  bytes.store_le32(bytes.size - 4, object.mark)
+  bytes.store_le32(bytes.size - 4, object.stamp)
   @live.push(handle)
 }
 
@@ -296,7 +296,7 @@ fn PlainSlab.compare_objects(self, allocator: Allocator<Plain>) {
     handle = object.handle else continue
     bytes = allocator.bytes(handle) else panic("the object is live")
     expect bytes.size == size
-    expect bytes.load_le32(0) == object.number and bytes.load_le32(size - 4) == object.mark
+    expect bytes.load_le32(0) == object.number and bytes.load_le32(size - 4) == object.stamp
 
     start = allocator.address(handle) else panic("the object is live")
     expect @page * page_size <= start and start + size <= (@page + @page_count) * page_size
@@ -357,7 +357,7 @@ test "it agrees with the plain version while pages are short" (page_count: Small
   run(page_count, steps)
 }
 
-fn sparing_steps(seed: Int) -> List<Step> {
+fn marking_steps(seed: Int) -> List<Step> {
   var rng = random.new(seed)
   List<Step>.filled_by(150, _ => {
     pick = u8(rng.below(256))
@@ -374,7 +374,7 @@ fn sparing_steps(seed: Int) -> List<Step> {
 }
 
 test "it agrees with the plain version while objects are spare" (page_count: SmallPool, seed: u32) {
-  run(page_count, sparing_steps(seed))
+  run(page_count, marking_steps(seed))
 }
 
 test "it agrees with the plain version when kinds ask to be reset" (
@@ -382,5 +382,5 @@ test "it agrees with the plain version when kinds ask to be reset" (
   resets: u8,
   seed: u32,
 ) {
-  run(page_count, sparing_steps(seed), resets)
+  run(page_count, marking_steps(seed), resets)
 }

@@ -5,8 +5,8 @@ import slab { Allocator, CacheId, Handle, Kind, NotInUse, Occupancy, OutOfMemory
 import tasks
 
 type Kernel {
-  // The objects that each owner can spare.
-  spare: Map<Text, List<Handle>> = Map(),
+  // The objects that each owner can give back.
+  reclaimable: Map<Text, List<Handle>> = Map(),
 
   // The owners that have been asked, in order.
   asked: List<Text> = [],
@@ -18,11 +18,11 @@ type Kernel {
 
 fn free_one(edit kernel: Kernel, edit allocator: Allocator<Kernel>, name: Str) {
   kernel.asked.push(name)
-  handle = kernel.spare.get_or_insert(name, []).pop() else return
-  allocator.free(handle) catch _ { panic("a spare object is live") }
+  handle = kernel.reclaimable.get_or_insert(name, []).pop() else return
+  allocator.free(handle) catch _ { panic("a reclaimable object is live") }
 }
 
-// Adds a cache whose owner gives up one spare object each time that it's asked.
+// Adds a cache whose owner gives back one object each time that it's asked.
 fn add(edit allocator: Allocator<Kernel>, name: Str, size: Int) -> CacheId {
   allocator.add_cache(Kind { name, size, reclaim: free_one(_, _, name) })
 }
@@ -55,7 +55,7 @@ test "a cache's own owner is asked first, and the object that it frees is reused
   _ = add(edit allocator, "timer", 64)
   tasks = add(edit allocator, "task", 1024)
   handles = allocate_many(edit allocator, tasks, edit kernel, 4)
-  kernel.spare["task"] = [handles[2]]
+  kernel.reclaimable["task"] = [handles[2]]
 
   task = allocator.allocate(tasks, edit kernel)
   expect kernel.asked == ["task"] and allocator.address(task) == 2048
@@ -67,7 +67,7 @@ test "owners are asked in rounds until a slab is empty, and no longer" {
   var allocator = Allocator<Kernel>.new(2), kernel = Kernel {}
   tasks = add(edit allocator, "task", 2048)
   pipes = add(edit allocator, "pipe", page_size)
-  kernel.spare["task"] = allocate_many(edit allocator, tasks, edit kernel, 4)
+  kernel.reclaimable["task"] = allocate_many(edit allocator, tasks, edit kernel, 4)
 
   _ = allocator.allocate(pipes, edit kernel)
   expect kernel.asked == ["pipe", "task", "pipe", "task"]
@@ -79,14 +79,14 @@ test "an allocation fails after a round in which nobody frees anything" {
   tasks = add(edit allocator, "task", 2048)
   pipes = add(edit allocator, "pipe", page_size)
   handles = allocate_many(edit allocator, tasks, edit kernel, 2)
-  kernel.spare["task"] = [handles[0]]
+  kernel.reclaimable["task"] = [handles[0]]
 
   expect allocator.allocate(pipes, edit kernel) fails OutOfMemory { name: "pipe" }
   expect kernel.asked == ["pipe", "task", "pipe", "task"]
   expect lists(allocator, tasks) == [[], [0], []] and allocator.is_live(handles[1])
 
   // The failure doesn't stop the next allocation from reclaiming.
-  kernel.spare["task"] = [handles[1]]
+  kernel.reclaimable["task"] = [handles[1]]
   expect allocator.allocate(pipes, edit kernel) succeeds
 }
 
@@ -98,7 +98,7 @@ fn free_one_and_release(edit kernel: Kernel, edit allocator: Allocator<Kernel>) 
 test "a callback may release a slab of the cache that's being allocated from" {
   var allocator = Allocator<Kernel>.new(1), kernel = Kernel {}
   pipes = allocator.add_cache(Kind { name: "pipe", size: page_size, reclaim: free_one_and_release })
-  kernel.spare["pipe"] = allocate_many(edit allocator, pipes, edit kernel, 1)
+  kernel.reclaimable["pipe"] = allocate_many(edit allocator, pipes, edit kernel, 1)
   _ = allocator.allocate(pipes, edit kernel)
   expect lists(allocator, pipes) == [[], [], [0]] and allocator.live_count() == 1
 }
@@ -114,7 +114,7 @@ fn free_one_and_allocate_two(edit kernel: Kernel, edit allocator: Allocator<Kern
     }
 
     kernel.attempts.push(true)
-    kernel.spare["pipe"] = [handle]
+    kernel.reclaimable["pipe"] = [handle]
   }
 }
 
@@ -123,7 +123,7 @@ test "a callback that allocates isn't called from inside itself, or forever" {
   kind = Kind<Kernel> { name: "pipe", size: page_size, reclaim: free_one_and_allocate_two }
   pipes = allocator.add_cache(kind)
   kernel.scratch = pipes
-  kernel.spare["pipe"] = allocate_many(edit allocator, pipes, edit kernel, 1)
+  kernel.reclaimable["pipe"] = allocate_many(edit allocator, pipes, edit kernel, 1)
 
   // The first round frees the original pipe. The second only frees the callback's own.
   expect allocator.allocate(pipes, edit kernel) fails OutOfMemory { name: "pipe" }
@@ -147,7 +147,7 @@ test "an owner is asked again if it allocates as many objects as it gives back" 
   pipes = allocator.add_cache(Kind { name: "pipe", size: page_size })
   kernel.scratch = records
   _ = allocator.allocate(records, edit kernel)
-  kernel.spare["task"] = allocate_many(edit allocator, tasks, edit kernel, task_count)
+  kernel.reclaimable["task"] = allocate_many(edit allocator, tasks, edit kernel, task_count)
 
   expect allocator.allocate(pipes, edit kernel) succeeds
   expect kernel.asked.size == task_count
@@ -155,13 +155,14 @@ test "an owner is asked again if it allocates as many objects as it gives back" 
   expect allocator.live_count() == task_count + 2
 }
 
-// Trades the task that has a page to itself for three records, which can then be spared in turn.
+// Trades the task that has a page to itself for three records, which can then be given back in
+// turn.
 fn trade_task_for_records(edit kernel: Kernel, edit allocator: Allocator<Kernel>) {
-  task = kernel.spare["task"].pop() else return
+  task = kernel.reclaimable["task"].pop() else return
   records = kernel.scratch else panic("the test sets it")
-  allocator.free(task) catch _ { panic("a spare object is live") }
+  allocator.free(task) catch _ { panic("a reclaimable object is live") }
   made = allocate_many(edit allocator, records, edit kernel, 3) catch _ { panic("a page is free") }
-  kernel.spare["record"] = made
+  kernel.reclaimable["record"] = made
 }
 
 test "the objects that a callback allocates can be given back in later rounds" {
@@ -169,7 +170,7 @@ test "the objects that a callback allocates can be given back in later rounds" {
   kind = Kind<Kernel> { name: "task", size: page_size, reclaim: trade_task_for_records }
   tasks = allocator.add_cache(kind)
   kernel.scratch = add(edit allocator, "record", 8)
-  kernel.spare["task"] = allocate_many(edit allocator, tasks, edit kernel, 1)
+  kernel.reclaimable["task"] = allocate_many(edit allocator, tasks, edit kernel, 1)
 
   expect allocator.allocate(tasks, edit kernel) succeeds
   expect kernel.asked == ["record", "record", "record"] and allocator.live_count() == 1
@@ -186,7 +187,7 @@ test "a cache that a callback adds is asked in the next round" {
   var allocator = Allocator<Kernel>.new(1), kernel = Kernel {}
   tasks = allocator.add_cache(Kind { name: "task", size: 2048, reclaim: free_one_and_add_a_cache })
   pipes = add(edit allocator, "pipe", page_size)
-  kernel.spare["task"] = allocate_many(edit allocator, tasks, edit kernel, 2)
+  kernel.reclaimable["task"] = allocate_many(edit allocator, tasks, edit kernel, 2)
   _ = allocator.allocate(pipes, edit kernel)
   expect kernel.asked == ["pipe", "task", "pipe", "timer", "task"]
 }

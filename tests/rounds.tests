@@ -1,5 +1,5 @@
-// An allocation is never refused while an owner still has an object to spare, however slowly the
-// owners give them back, and whatever else their callbacks do.
+// Rounds of reclaim callbacks go on while an owner still has an object to give back, however slowly
+// the owners give them, and whatever else their callbacks do.
 
 import random
 import slab { Allocator, CacheId, Handle, Kind, OutOfMemory, page_size }
@@ -16,12 +16,12 @@ type Kernel {
   // Each owner works through its chores every time that it's asked.
   chores: [List<Chore>; 4],
   caches: List<CacheId> = [],
-  spare: [List<Handle>; 4] = [[], [], [], []],
+  reclaimable: [List<Handle>; 4] = [[], [], [], []],
   records: List<Handle> = [],
 }
 
 fn reclaim(edit kernel: Kernel, edit allocator: Allocator<Kernel>, kind: Int) {
-  if kernel.spare[kind].pop() is some(handle) { expect allocator.free(handle) succeeds }
+  if kernel.reclaimable[kind].pop() is some(handle) { expect allocator.free(handle) succeeds }
   for chore in copy kernel.chores[kind] {
     match chore {
       :make_record(pick) => {
@@ -43,7 +43,7 @@ fn reclaim(edit kernel: Kernel, edit allocator: Allocator<Kernel>, kind: Int) {
 
 type SmallPool = Int where 1 <= it <= 20
 
-test "an allocation is refused only when nobody has an object to spare" (
+test "an allocation is refused only when nobody has an object to give back" (
   page_count: SmallPool,
   chores: [List<Chore>; 4],
   seed: u32,
@@ -58,12 +58,12 @@ test "an allocation is refused only when nobody has an object to spare" (
   for _ in 0..100 {
     kind = rng.below(sizes.size)
     handle = allocator.allocate(kernel.caches[kind], edit kernel) catch _ {
-      expect kernel.spare.all(handles => handles.is_empty())
+      expect kernel.reclaimable.all(handles => handles.is_empty())
       continue
     }
 
     // The rest stay in use for good.
-    if rng.below(8) != 0 { kernel.spare[kind].push(handle) }
+    if rng.below(8) != 0 { kernel.reclaimable[kind].push(handle) }
   }
 }
 
