@@ -1,12 +1,10 @@
-// Numbers each object as it's constructed, in its first byte, and lists those that are destroyed.
-type Kernel { constructed: Int = 0, destroyed: List<u8> = [] }
+import ./tests/helpers { KeepsLedger, Ledger, lists, note_destroyed, number }
 
-fn number(edit kernel: Kernel, edit object: [u8]) {
-  kernel.constructed += 1
-  object[0] = u8(kernel.constructed)
+type Kernel { ledger: Ledger = Ledger {} }
+
+Kernel is KeepsLedger {
+  fn edit_ledger(edit self, change: fn(edit Ledger)) { change(edit @ledger) }
 }
-
-fn note_destroyed(edit kernel: Kernel, edit object: [u8]) { kernel.destroyed.push(object[0]) }
 
 fn numbered(name: Str, size: ObjectSize) -> Kind<Kernel> {
   Kind { name, size, construct: number, destroy: note_destroyed }
@@ -14,25 +12,20 @@ fn numbered(name: Str, size: ObjectSize) -> Kind<Kernel> {
 
 const half_page = page_size / 2
 
-// Returns a cache's empty, partial and full slabs.
-fn lists(allocator: Allocator<Kernel>, cache: CacheId) -> List<List<Int>> {
-  Occupancy.all.map(list => allocator.slabs(cache, list))
-}
-
 test "objects are constructed when their slab is made, and not when they're reused" {
   var allocator = Allocator<Kernel>.new(1), kernel = Kernel {}
   tasks = allocator.add_cache(numbered("task", 1000))
-  expect kernel.constructed == 0 and allocator.free_pages() == 1
+  expect kernel.ledger.constructed == 0 and allocator.free_pages() == 1
 
   first = allocator.allocate(tasks, edit kernel)
-  expect kernel.constructed == 4 and allocator.free_pages() == 0
+  expect kernel.ledger.constructed == 4 and allocator.free_pages() == 0
   edit task = allocator.bytes(first) else panic("it's live")
   expect task.size == 1000 and task[0] == 1
   task[999] = 7
   allocator.free(first)
 
   second = allocator.allocate(tasks, edit kernel)
-  expect kernel.constructed == 4
+  expect kernel.ledger.constructed == 4
   expect allocator.bytes(second) is some(reused) and reused[0] == 1 and reused[999] == 7
 }
 
@@ -110,7 +103,7 @@ test "a kind that could never fit is refused, and the next one isn't affected" {
 
   tasks = allocator.add_cache(numbered("task", half_page))
   _ = allocator.allocate(tasks, edit kernel)
-  expect kernel.constructed == 2
+  expect kernel.ledger.constructed == 2
 }
 
 test "a slab is released only when it's empty, and each of its objects is destroyed once" {
@@ -118,15 +111,15 @@ test "a slab is released only when it's empty, and each of its objects is destro
   tasks = allocator.add_cache(numbered("task", 1000))
   task = allocator.allocate(tasks, edit kernel)
   allocator.release_empty_slabs(edit kernel)
-  expect kernel.destroyed == [] and allocator.is_live(task)
+  expect kernel.ledger.destroyed == [] and allocator.is_live(task)
 
   allocator.free(task)
-  expect kernel.destroyed == []
+  expect kernel.ledger.destroyed == []
 
   // The three objects that were never handed out are destroyed too.
   for _ in 0..2 {
     allocator.release_empty_slabs(edit kernel)
-    expect kernel.destroyed == [1, 2, 3, 4] and allocator.free_pages() == 1
+    expect kernel.ledger.destroyed_numbers() == [1, 2, 3, 4] and allocator.free_pages() == 1
     expect allocator.free(task) fails NotInUse {}
   }
 }
@@ -139,7 +132,7 @@ test "when pages run short, just enough empty slabs are released" {
   for handle in handles { allocator.free(handle) }
 
   _ = allocator.allocate(timers, edit kernel)
-  expect kernel.destroyed.size == 1 and allocator.slabs(tasks, :empty).size == 2
+  expect kernel.ledger.destroyed.size == 1 and allocator.slabs(tasks, :empty).size == 2
 }
 
 test "small slabs are released to make room for a large one" {
@@ -149,7 +142,7 @@ test "small slabs are released to make room for a large one" {
   handles = List.filled_by(4, _ => allocator.allocate(tasks, edit kernel))
   for handle in handles[1..] { allocator.free(handle) }
   expect allocator.allocate(pipes, edit kernel) fails OutOfMemory { name: "pipe" }
-  expect kernel.destroyed.sorted() == [2, 3, 4] and allocator.is_live(handles[0])
+  expect kernel.ledger.destroyed_numbers().sorted() == [2, 3, 4] and allocator.is_live(handles[0])
 
   allocator.free(handles[0])
   expect allocator.allocate(pipes, edit kernel) succeeds

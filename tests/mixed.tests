@@ -1,6 +1,7 @@
 // Runs that mix marks, offers, reclaim callbacks and resets, or that go from one to another.
 
 import slab { Allocator, CacheId, Handle, Kind, OutOfMemory, page_size }
+import ./helpers { KeepsLedger, Ledger, note_destroyed, number }
 
 const timer_size = 24
 const task_size = 256
@@ -15,8 +16,11 @@ type Kernel {
   // For a callback that frees a buffer, and one that adds a cache.
   buffer: Handle? = none,
   timers: CacheId? = none,
-  constructed: u8 = 0,
-  destroyed: List<List<u8>> = [],
+  ledger: Ledger = Ledger {},
+}
+
+Kernel is KeepsLedger {
+  fn edit_ledger(edit self, change: fn(edit Ledger)) { change(edit @ledger) }
 }
 
 type Pool { allocator: Allocator<Kernel>, kernel: Kernel = Kernel {} }
@@ -147,13 +151,6 @@ test "a cache that's added by an offer before the first round is asked in that r
   expect pool.allocator.is_live(buffer) and not pool.allocator.is_spare(buffer)
 }
 
-fn number(edit kernel: Kernel, edit object: [u8]) {
-  kernel.constructed += 1
-  object.fill(kernel.constructed)
-}
-
-fn note_destroyed(edit kernel: Kernel, edit object: [u8]) { kernel.destroyed.push(copy object) }
-
 test "objects that are freed when they're offered are reset before they're destroyed" {
   var pool = Pool.new(1)
   tasks = pool.allocator.add_cache(Kind {
@@ -171,7 +168,7 @@ test "objects that are freed when they're offered are reset before they're destr
 
   buffer = pool.allocate(buffers)
   expect pool.kernel.calls == offers("task", task_size, 0, 15) and pool.is_filled_with(buffer, 0)
-  expect pool.kernel.destroyed == List.filled_by(16, n => List.filled(task_size, u8(n + 1)))
+  expect pool.kernel.ledger.destroyed == List.filled_by(16, n => List.filled(task_size, u8(n + 1)))
 }
 
 test "a page that goes from kind to kind and back keeps none of its marks" {

@@ -1,8 +1,9 @@
 // What happens when pages run short, and callbacks run in the middle of an allocation.
 
 import sim
-import slab { Allocator, CacheId, Handle, Kind, NotInUse, Occupancy, OutOfMemory, page_size }
+import slab { Allocator, CacheId, Handle, Kind, NotInUse, OutOfMemory, page_size }
 import tasks
+import ./helpers { lists }
 
 type Kernel {
   // The objects that each owner can give back.
@@ -34,11 +35,6 @@ fn allocate_many(
   count: Size,
 ) -> List<Handle> {
   List.filled_by(count, _ => allocator.allocate(cache, edit kernel))
-}
-
-// Returns a cache's empty, partial and full slabs.
-fn lists(allocator: Allocator<Kernel>, cache: CacheId) -> List<List<Int>> {
-  Occupancy.all.map(list => allocator.slabs(cache, list))
 }
 
 test "nobody is asked while an empty slab can be released" {

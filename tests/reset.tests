@@ -1,8 +1,13 @@
 // Kinds that ask to have their objects reset.
 
 import slab { Allocator, CacheId, Handle, Kind, NotInUse, OutOfMemory, Stats }
+import ./helpers { KeepsLedger, Ledger, note_destroyed, number }
 
-type Kernel { reclaimable: List<Handle> = [], constructed: u8 = 0, destroyed: List<List<u8>> = [] }
+type Kernel { reclaimable: List<Handle> = [], ledger: Ledger = Ledger {} }
+
+Kernel is KeepsLedger {
+  fn edit_ledger(edit self, change: fn(edit Ledger)) { change(edit @ledger) }
+}
 
 const task_size = 1024
 const clean_task = concat([[u8(82)], List.filled(task_size - 2, u8(0)), [u8(7)]])
@@ -127,13 +132,6 @@ test "pipes that cross pages are reset, in the slabs that they had" {
   expect allocator.stats(pipes) is Stats { pages_held: 64, slabs_made: 8, slabs_released: 0, .. }
 }
 
-fn number(edit kernel: Kernel, edit object: [u8]) {
-  kernel.constructed += 1
-  object.fill(kernel.constructed)
-}
-
-fn note_destroyed(edit kernel: Kernel, edit object: [u8]) { kernel.destroyed.push(copy object) }
-
 test "each object gets its own constructor's bytes back, and so does its destructor" {
   var allocator = Allocator<Kernel>.new(1), kernel = Kernel {}
   tasks = allocator.add_cache(Kind { ..task_kind(), construct: number, destroy: note_destroyed })
@@ -151,10 +149,10 @@ test "each object gets its own constructor's bytes back, and so does its destruc
     }
 
     allocator.release_empty_slabs(edit kernel)
-    expect replace(edit kernel.destroyed, []) == built
+    expect replace(edit kernel.ledger.destroyed, []) == built
   }
 
-  expect kernel.constructed == 8
+  expect kernel.ledger.constructed == 8
 }
 
 test "a second free doesn't reset the object's next user" {

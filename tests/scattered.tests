@@ -2,6 +2,7 @@
 
 import random
 import slab { Allocator, CacheId, Handle, Kind, NotInUse, OutOfMemory, Stats, page_size }
+import ./helpers { KeepsLedger, Ledger, note_destroyed, number }
 
 type Kernel {
   // The one-page objects that the pool was filled with, by page.
@@ -10,23 +11,18 @@ type Kernel {
   // How many times any owner has been asked.
   asked: Int = 0,
 
-  // Each constructor numbers its object in its first byte, and each destructor lists that number.
-  constructed: u8 = 0,
-  destroyed: List<u8> = [],
+  ledger: Ledger = Ledger {},
 
   // The fillers' owner does one of these each time that it's asked, starting with the last.
   replies: List<Reply> = [],
   fillers_asked: Int = 0,
 }
 
-type Reply = free_page(Int) | allocate(CacheId)
-
-fn number(edit kernel: Kernel, edit object: [u8]) {
-  kernel.constructed += 1
-  object[0] = kernel.constructed
+Kernel is KeepsLedger {
+  fn edit_ledger(edit self, change: fn(edit Ledger)) { change(edit @ledger) }
 }
 
-fn note_destroyed(edit kernel: Kernel, edit object: [u8]) { kernel.destroyed.push(object[0]) }
+type Reply = free_page(Int) | allocate(CacheId)
 
 fn reply(edit kernel: Kernel, edit allocator: Allocator<Kernel>) {
   kernel.asked += 1
@@ -93,7 +89,7 @@ test "each new slab takes the largest free block, until none is left" {
       (at + 1, at - 15)
     }
 
-    expect kernel.constructed == constructed and allocator.stats(buffers).pages_held == pages
+    expect kernel.ledger.constructed == constructed and allocator.stats(buffers).pages_held == pages
   }
 
   expect kernel.asked == 0
@@ -123,7 +119,7 @@ test "a smaller slab is full, partial or empty by its own number of objects" {
 
   for address in addresses {
     handle = allocator.allocate(buffers, edit kernel)
-    expect allocator.address(handle) == address and kernel.constructed == 64
+    expect allocator.address(handle) == address and kernel.ledger.constructed == 64
   }
 
   for handle in freed { expect allocator.free(handle) fails NotInUse {} }
@@ -136,11 +132,11 @@ test "smaller slabs are destroyed and released, and the next slab has the usual 
   for handle in handles { allocator.free(handle) }
   for page in 0..64 by 4 { allocator.free(kernel.fillers[page]) }
   allocator.release_empty_slabs(edit kernel)
-  expect kernel.destroyed.sorted() == List.filled_by(64, at => u8(at + 1))
+  expect kernel.ledger.destroyed_numbers().sorted() == List.filled_by(64, at => u8(at + 1))
   expect allocator.stats(buffers).pages_held == 0 and allocator.free_pages() == 64
 
   _ = allocator.allocate(buffers, edit kernel)
-  expect kernel.constructed == 64 + 7 and allocator.free_pages() == 60
+  expect kernel.ledger.constructed == 64 + 7 and allocator.free_pages() == 60
 }
 
 test "a pipe is refused only when no two free pages form a block" {
@@ -160,7 +156,7 @@ test "empty slabs are released for a slab of the usual size, before a smaller on
   fill_pool(edit allocator, edit kernel, page => page % 4 == 0 and page != 0)
   buffers = add_numbered(edit allocator, 2100)
   _ = allocator.allocate(buffers, edit kernel)
-  expect kernel.constructed == 7 and allocator.slabs(buffers, :partial) == [0]
+  expect kernel.ledger.constructed == 7 and allocator.slabs(buffers, :partial) == [0]
   expect allocator.stats(buffers).pages_held == 4
 }
 
@@ -189,7 +185,7 @@ test "a callback's own allocation falls back to a smaller slab" {
   expect allocator.allocate(pipes, edit kernel) fails OutOfMemory { name: "pipe" }
   expect allocator.stats(buffers)
     is Stats { pages_per_slab: 2, pages_held: 1, objects_in_use: 1, .. }
-  expect kernel.constructed == 5 and allocator.free_pages() == 31
+  expect kernel.ledger.constructed == 5 and allocator.free_pages() == 31
 }
 
 type Pool = Int where 8 <= it <= 300
