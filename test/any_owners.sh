@@ -2,30 +2,29 @@
 # Whatever a kernel's habits, the work for each of its calls and callbacks may grow only with the
 # logarithm of the pool's pages.
 set -e
-
-if ! command -v valgrind > /dev/null; then
-  echo "it needs valgrind to count instructions" > "$SKIP_FILE"
-  exit 0
-fi
+. test/common/instructions.sh
 
 stet build bench/any_owners.stet -o tmp/any_owners
 
 order=13
 limit=$((100 * order))
+time_limit=20
 
 # The arguments are the order of the smallest block that may be asked for, and a range of seeds.
 check() {
+  least=$1
   failed=0
   for seed in $(seq $2 $3); do
-    calls=$(timeout 20 valgrind --tool=cachegrind --cache-sim=no --log-file=tmp/any_owners.$1.log \
-      --cachegrind-out-file=tmp/any_owners.$1.counts tmp/any_owners $seed $((1 << order)) $1) || {
-      echo "seed $seed, from order $1: it didn't finish"
+    counts=$(count_instructions tmp/any_owners $seed $((1 << order)) $least) || {
+      echo "seed $seed, from order $least: it didn't finish"
       failed=1
       continue
     }
 
-    each=$(($(awk '$1 == "summary:" { print $2 }' tmp/any_owners.$1.counts) / calls))
-    echo "seed $seed, from order $1: $each instructions for each of $calls calls and callbacks"
+    set -- $counts
+    calls=$1
+    each=$(($2 / calls))
+    echo "seed $seed, from order $least: $each instructions for each of $calls calls and callbacks"
     test "$each" -gt 0 && test "$each" -le $limit || failed=1
   done
 

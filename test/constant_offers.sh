@@ -2,18 +2,14 @@
 # With 16 times as many pages, and so of marks, offers and rounds, a job may take at most 20 times
 # as many instructions. So none of those can take work in proportion to the pool.
 set -e
-
-if ! command -v valgrind > /dev/null; then
-  echo "it needs valgrind to count instructions" > "$SKIP_FILE"
-  exit 0
-fi
+. test/common/instructions.sh
 
 stet build bench/spare_objects.stet -o tmp/constant_offers
 
+# The arguments are a job and a number of pages. The count comes after the job's own output.
 count() {
-  valgrind --tool=callgrind --callgrind-out-file=tmp/constant_offers.counts --quiet \
-    tmp/constant_offers "$1" "$2" $((32 * $2)) > /dev/null || return
-  awk '$1 == "summary:" { print $2 }' tmp/constant_offers.counts
+  output=$(count_instructions tmp/constant_offers "$1" "$2" $((32 * $2))) || return
+  echo "$output" | tail -n 1
 }
 
 failed=0

@@ -1,25 +1,14 @@
 #!/bin/sh
 # An ordinary operation has to take about as many instructions with a thousand caches, or thousands
-# of slabs, as with one cache and a dozen objects. Unlike a time, that count doesn't depend on cache
-# misses or on how busy the machine is, so the limit can be tight.
+# of slabs, as with one cache and a dozen objects.
 set -e
-
-if ! command -v valgrind > /dev/null; then
-  echo "it needs valgrind to count instructions" > "$SKIP_FILE"
-  exit 0
-fi
+. test/common/instructions.sh
 
 stet build bench/churn.stet -o tmp/churn
 
-# Prints how many operations a run did, and how many instructions it took.
-count() {
-  valgrind --tool=callgrind --callgrind-out-file=tmp/churn.counts --quiet tmp/churn "$@"
-  awk '$1 == "summary:" { print $2 }' tmp/churn.counts
-}
-
-# A run with no operations shows what the setup takes.
+# Each run gives its operations and its instructions. One with none shows what the setup takes.
 per_operation() {
-  set -- $(count "$@" 0) $(count "$@" 1000000)
+  set -- $(count_instructions tmp/churn "$@" 0) $(count_instructions tmp/churn "$@" 1000000)
   test $# = 4
   echo $((($4 - $2) / $3))
 }

@@ -2,23 +2,14 @@
 # When pages are short, eight times as many caches may take about eight times as many instructions,
 # since each owner has to be asked, or each slab released. They mustn't take 64 times as many.
 set -e
-
-if ! command -v valgrind > /dev/null; then
-  echo "it needs valgrind to count instructions" > "$SKIP_FILE"
-  exit 0
-fi
+. test/common/instructions.sh
 
 stet build bench/short_of_pages.stet -o tmp/short_of_pages
 
-count() {
-  valgrind --tool=callgrind --callgrind-out-file=tmp/short_of_pages.counts --quiet \
-    tmp/short_of_pages "$@" || return
-  awk '$1 == "summary:" { print $2 }' tmp/short_of_pages.counts
-}
-
 # A run with no repeats shows what the setup takes.
 per_repeat() {
-  set -- $(count "$@" 0) $(count "$@" 20)
+  set -- $(count_instructions tmp/short_of_pages "$@" 0) \
+    $(count_instructions tmp/short_of_pages "$@" 20)
   test $# = 2
   echo $((($2 - $1) / 20))
 }
