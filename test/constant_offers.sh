@@ -4,18 +4,12 @@
 set -e
 . test/common/instructions.sh
 
-stet build bench/spare_objects.stet -o tmp/constant_offers
-
-# The arguments are a job and a number of pages. The count comes after the job's own output.
-count() {
-  output=$(count_instructions tmp/constant_offers "$1" "$2" $((32 * $2))) || return
-  echo "$output" | tail -n 1
-}
+stet build bench/offers.stet -o tmp/constant_offers
 
 failed=0
-for job in replace whole_pool refuse; do
-  few=$(count $job 256)
-  many=$(count $job 4096)
+for job in replace_tasks clear_for_one_object reclaim_tasks_in_vain; do
+  few=$(count_instructions tmp/constant_offers $job 256 $((32 * 256)))
+  many=$(count_instructions tmp/constant_offers $job 4096 $((32 * 4096)))
   echo "$job: $few instructions with 256 pages, and $many with 4096"
   test "$few" -gt 0
   test "$many" -le $((20 * few)) || failed=1
