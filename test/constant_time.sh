@@ -3,7 +3,7 @@
 # but not by a factor of 20.
 set -e
 
-stet build demo/constant_time.stet -o tmp/constant_time
+stet build bench/constant_time.stet -o tmp/constant_time
 tmp/constant_time > tmp/constant_time.txt
 cat tmp/constant_time.txt
 

@@ -1,5 +1,6 @@
 // Times ten million ordinary allocations and frees, with few objects in use and with many. Anything
-// that searched the slabs would be thousands of times slower with many.
+// that searched the slabs would be thousands of times slower with many. test/constant_time.sh
+// compares the times.
 
 import slab { Allocator, Kind }
 
