@@ -2,6 +2,9 @@
 //
 // The survey has to hear of every change to a page's objects or marks. Marks can only be changed
 // through this module, which tells it, so the allocator only has to report allocations and frees.
+//
+// The short methods are `inline` so that their guards are proved in the allocator, which knows that
+// the caches and spots that it passes are in range.
 
 import ./block_costs { Block }
 import ./caches { CacheId, Caches, Spot }
