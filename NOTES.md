@@ -40,7 +40,7 @@
   eighth of it would be wasted, but not past an eighth of the pool.
 - A kind is too large if it doesn't fit in the pool's largest block, so a pool of three pages can't
   hold an object of more than two.
-- A constructor always starts from zeroed bytes, and can't fail.
+- A constructor can't fail.
 - A handle that's loaded from zeroed bytes is never live.
 - A cache that a callback adds during a round isn't asked until the next round.
 - Offers that come before the first reclaim callback are part of no round, so what they free doesn't
@@ -49,5 +49,4 @@
   marking it again makes a new mark, which the allocation under way ignores.
 - Whether a block still qualifies is judged when a callback returns, and not while it runs.
 - Pages at the end of the pool that don't make up a whole block are never cleared for one.
-- A size below 1, a page count outside its range, or a cache's id that the allocator doesn't have is
-  the caller's bug, and panics. So does a callback of either sort that replaces the allocator.
+- A size or a page count below 1 is out of range, which is the caller's bug.

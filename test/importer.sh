@@ -10,12 +10,11 @@ trap 'rm -rf "$work"' EXIT
 mkdir "$work/slab"
 cp -R package.stet slab.stet src "$work/slab"
 
-stet new "$work/kernel" tool empty > /dev/null
-rm -f "$work"/kernel/src/*.tests
 cp README.md "$work"
+cd "$work"
 
-cd "$work/kernel"
-stet add ../slab course/slab > /dev/null
+# README.md's own commands make the project, and go into it.
+eval "$(awk '/^```/ { is_code = /sh/; next } is_code' README.md)" > /dev/null
 
 # The arguments are the example's number, and what it has to print.
 check() {
