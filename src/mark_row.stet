@@ -45,10 +45,6 @@ pub fn MarkRow.number(self, slot: Int) -> Int { @slots.get(slot)?.number else 0 
 pub fn MarkRow.count_up_to(self, cutoff: Int) -> MarkCount {
   claim if @knows(cutoff) { result == @slots.count(mark => 0 < mark.number <= cutoff) }
 
-  proof if cutoff != @cutoff and @knows(cutoff) {
-    count_same(@slots, mark => mark.number > 0, mark => 0 < mark.number <= cutoff)
-  }
-
   if cutoff == @cutoff { @early_count } else { @count }
 }
 

@@ -9,7 +9,7 @@
 import ./block_costs { Block }
 import ./caches { CacheId, Caches, Spot }
 import ./clearing { Survey, has_block_to_clear, marks_are_live, qualifies }
-import ./marks { Marks, counts_are_bounded }
+import ./marks { Marks }
 import ./page_pool { Order, PageCount }
 
 pub type Spares {
@@ -61,7 +61,6 @@ pub fn Spares.choose_block(edit self, caches: Caches, order: Order) -> Block? {
     }
   }
 
-  proof counts_are_bounded(@marks)
   if @is_idle() { return none }
   started(edit @survey, @marks.page_count).choose_block(caches, @marks, order)
 }
@@ -72,7 +71,6 @@ pub fn Spares.first_offer(edit self, caches: Caches, block: Block) -> Spot? {
   claim if (old self).follows(caches) { (result is not none) == @can_clear(block, caches) }
   claim if result is some(spot) { block.has_page(spot.page) and @marks.can_offer(spot) }
 
-  proof counts_are_bounded(@marks)
   if @is_idle() { return none }
   started(edit @survey, @marks.page_count).first_offer(caches, @marks, block)
 }
